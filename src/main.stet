@@ -1,4 +1,4 @@
-// seedcheck ISOLATION
+// seedcheck LOTS ISOLATION
 import cli
 import io
 import printf
@@ -7,10 +7,11 @@ import ./sheet { BadSheet }
 
 // Reports which seed lots may have crossed with another variety, and why.
 data Options {
+  lots: cli.File,       // a CSV file with a row for each seed lot
   isolation: cli.File,  // a CSV file with the columns species and distance_m
 }
 
-Options is cli.Cli { isolation as "ISOLATION" }
+Options is cli.Cli { lots as "LOTS", isolation as "ISOLATION" }
 
 const exit_bad_records: u8 = 2
 
@@ -31,8 +32,9 @@ fn complain(message: Str) {
 }
 
 fn run(options: Options) -> u8 {
+  lots = load(options.lots, reading.read_lots)
   distances = load(options.isolation, reading.read_distances)
-  Console.print(distances.size.with_noun("isolation distance"))
+  Console.print("{lots.size.with_noun("lot")}, {distances.size.with_noun("isolation distance")}")
   0
 }
 

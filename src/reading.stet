@@ -1,6 +1,8 @@
 // Turns the user's files into records. A blank cell may be missing data, but a cell that can't be
 // understood is always a mistake.
-import ./records { Distance, Meters, Name }
+import time { Date }
+import unicode
+import ./records { Bloom, Distance, Location, Lot, Meters, Name }
 import ./sheet { BadRow, Row }
 
 // Returns each isolation distance under its species' key.
@@ -17,6 +19,57 @@ pub fn read_distances(text: Str) -> Map<Text, Distance> {
   distances
 }
 
+pub fn read_lots(text: Str) -> List<Lot> {
+  columns = ["lot", "parents", "species", "variety", "x_m", "y_m", "bloom_start", "bloom_end"]
+  var lots = List<Lot>(), lines = Map<Text, Int>()
+  sheet.each_row(text, columns, row => {
+    name = Name(row.required("lot"))
+    if name.text.has(';') {
+      fail BadRow { message: "a lot's name can't have a semicolon" }
+    }
+
+    refuse_repeat(edit lines, name, row)
+    lots.push(Lot {
+      name,
+      parents: read_parents(row),
+      species: Name(row.required("species")),
+      variety: Name(row.required("variety")),
+      location: read_location(row),
+      bloom: read_bloom(row),
+    })
+  })
+
+  lots
+}
+
+fn read_parents(row: Row) -> List<Name> {
+  cell = row.optional("parents") else return []
+  var parents = List<Name>(), seen = Set<Text>()
+  for part in cell.split(';') {
+    parent = Name(unicode.trim(part))
+    if not parent.text.is_empty() and seen.add(parent.key) { parents.push(parent) }
+  }
+
+  parents
+}
+
+fn read_location(row: Row) -> Location? {
+  // Both are read first, so that a blank in one can't hide a mistake in the other.
+  x = read_meters(row, "x_m")
+  y = read_meters(row, "y_m")
+  Location { x: try x, y: try y }
+}
+
+fn read_bloom(row: Row) -> Bloom {
+  start = read_date(row, "bloom_start")
+  end = read_date(row, "bloom_end")
+  if not records.is_in_order(start, end) {
+    fail BadRow { message: "bloom_end is before bloom_start" }
+  }
+
+  Bloom { start, end }
+}
+
 // `lines` has the line on which each name so far was first listed.
 fn refuse_repeat(edit lines: Map<Text, Int>, name: Name, row: Row) {
   if lines.get(name.key) is some(line) {
@@ -31,4 +84,10 @@ fn read_meters(row: Row, column: Str) -> Meters? {
   Meters.read(cell) else fail BadRow {
     message: "{column} is \"{cell}\", but should be meters with at most 3 decimals, such as 12.5",
   }
+}
+
+fn read_date(row: Row, column: Str) -> Date? {
+  cell = try row.optional(column)
+  Date.parse(cell)
+    else fail BadRow { message: "{column} is \"{cell}\", but should be a date such as 2026-07-31" }
 }

@@ -1,5 +1,12 @@
 import ./sheet { BadSheet }
 
+const header = "lot,parents,species,variety,x_m,y_m,bloom_start,bloom_end\n"
+
+fn lot_mistakes(rows: [Str]) -> List<Text> {
+  _ = read_lots(header + rows.join("\n")) catch bad { return describe(bad) }
+  []
+}
+
 fn distance_mistakes(text: Str) -> List<Text> {
   _ = read_distances(text) catch bad { return describe(bad) }
   []
@@ -34,4 +41,47 @@ test "every mistake in the distances is listed with its line" {
 test "a file without the right header is refused" {
   expect distance_mistakes("") == ["1: the header lacks species, distance_m"]
   expect distance_mistakes("species,feet\n") == ["1: the header lacks distance_m"]
+}
+
+test "each cell of a lot goes to its field" {
+  expect read_lots("{header}C-3, A ; b;;a,Bean,Tiger Eye,-1.5,20,2025-12-20,2026-01-10") == [
+    Lot {
+      name: Name { text: "C-3", key: "c-3" },
+      parents: [Name("A"), Name("b")],
+      species: Name("Bean"),
+      variety: Name("Tiger Eye"),
+      location: Location { x: -1.5, y: 20 },
+      bloom: Bloom { start: Date.of(2025, 12, 20), end: Date.of(2026, 1, 10) },
+    },
+  ]
+}
+
+test "blank dates are missing, and so is half a location" {
+  [lot] = read_lots("{header}A,,bean,Pinto,{each("1,", ",1", ",")}, ,") else panic("there's one")
+  expect lot.parents.is_empty() and lot.location is none
+  expect lot.bloom == Bloom { start: none, end: none }
+}
+
+test "every mistake in the lots is listed with its line" {
+  expect lot_mistakes([
+    "A,,bean,Pinto,0,0,2025-07-01,2025-07-01",
+    "a,,bean,Pinto,0,0,,",
+    ",,bean,Pinto,0,0,,",
+    "B;C,,bean,Pinto,0,0,,",
+    "D,,,Pinto,0,0,,",
+    "E,,bean,,0,0,,",
+    "F,,bean,Pinto,,45.12345,,",
+    "G,,bean,Pinto,0,0,2025-02-29,",
+    "H,,bean,Pinto,0,0,2025-07-02,2025-07-01",
+  ])
+    == [
+      "3: a is already listed on line 2",
+      "4: lot is blank",
+      "5: a lot's name can't have a semicolon",
+      "6: species is blank",
+      "7: variety is blank",
+      "8: y_m is \"45.12345\", but should be meters with at most 3 decimals, such as 12.5",
+      "9: bloom_start is \"2025-02-29\", but should be a date such as 2026-07-31",
+      "10: bloom_end is before bloom_start",
+    ]
 }

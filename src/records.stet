@@ -1,4 +1,5 @@
 // What a seed saver has written down.
+import time { Date }
 import unicode
 
 // Lengths are exact to the millimeter, so that rounding never decides whether two plots are too
@@ -10,3 +11,23 @@ pub type Distance = Meters where it >= 0
 pub data Name { text: Text, key: Text }
 
 pub fn Name.new(text: Str) -> Name { Name { text, key: unicode.name_key(text) } }
+
+// The middle of a plot, measured from a point that all the records share.
+pub data Location { x: Meters, y: Meters }
+
+// The first and last days on which a planting was in flower. Either may be missing.
+pub data Bloom { start: Date?, end: Date? } where is_in_order(start, end)
+
+pub fn is_in_order(first: Date?, second: Date?) -> Bool {
+  if first is some(earlier) and second is some(later) { earlier <= later } else { true }
+}
+
+// A batch of seed, and the planting that it was harvested from.
+pub data Lot {
+  name: Name,
+  parents: List<Name>,
+  species: Name,
+  variety: Name,
+  location: Location?,
+  bloom: Bloom,
+}
