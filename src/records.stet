@@ -18,6 +18,8 @@ pub data Location { x: Meters, y: Meters }
 // The first and last days on which a planting was in flower. Either may be missing.
 pub data Bloom { start: Date?, end: Date? } where is_in_order(start, end)
 
+pub fn Bloom.is_complete(self) -> Bool { @start is not none and @end is not none }
+
 pub fn is_in_order(first: Date?, second: Date?) -> Bool {
   if first is some(earlier) and second is some(later) { earlier <= later } else { true }
 }

@@ -1,0 +1,109 @@
+// Decides whether pollen could have carried between two plantings.
+import time { Date }
+import ./records { Bloom, Distance, Location, Lot }
+
+// It's unresolved if the answer depends on something that wasn't recorded.
+pub type Exposure = ruled_out | unresolved | exposed
+
+// `distance` is the isolation distance of the lot's species, if it was given.
+pub fn exposure(lot: Lot, other: Lot, distance: Distance?) -> Exposure {
+  claim (result is :exposed) == was_exposed(lot, other, distance)
+  claim (result is :ruled_out) == was_isolated(lot, other, distance)
+
+  if ends_before(lot.bloom, other.bloom) or ends_before(other.bloom, lot.bloom) {
+    return :ruled_out
+  }
+
+  if lot.species.key != other.species.key or lot.variety.key == other.variety.key {
+    return :ruled_out
+  }
+
+  (some(here), some(there), some(limit)) =
+    (lot.location, other.location, distance) else return :unresolved
+  if not is_within(here, there, limit) { return :ruled_out }
+  if lot.bloom.is_complete() and other.bloom.is_complete() { :exposed } else { :unresolved }
+}
+
+fn ends_before(first: Bloom, second: Bloom) -> Bool {
+  not records.is_in_order(second.start, first.end)
+}
+
+fn is_within(a: Location, b: Location, limit: Distance) -> Bool {
+  claim result == (squared_gap(a, b) <= limit.units * limit.units)
+  claim never panics
+
+  east = (i128(a.x.units) - b.x.units).abs()
+  north = (i128(a.y.units) - b.y.units).abs()
+  reach = i128(limit.units)
+
+  // The first two tests keep the squares from overflowing.
+  east <= reach and north <= reach and east * east <= reach * reach - north * north
+}
+
+// ## The rule, in the spec's terms
+
+pub spec fn was_exposed(lot: Lot, other: Lot, distance: Distance?) -> Bool {
+  can_cross(lot, other)
+    and lot.location is some(here)
+    and other.location is some(there)
+    and distance is some(limit)
+    and squared_gap(here, there) <= limit.units * limit.units
+    and lot.bloom.start is some(start)
+    and other.bloom.start is some(other_start)
+    and (was_in_bloom(lot.bloom, other_start) and other.bloom.end is not none
+      or was_in_bloom(other.bloom, start) and lot.bloom.end is not none)
+}
+
+// What was recorded is enough to show that the two didn't cross.
+pub spec fn was_isolated(lot: Lot, other: Lot, distance: Distance?) -> Bool {
+  not can_cross(lot, other)
+    or (lot.bloom.end is some(end) and other.bloom.start is some(other_start) and end < other_start)
+    or (other.bloom.end is some(other_end) and lot.bloom.start is some(start) and other_end < start)
+    or (lot.location is some(here)
+      and other.location is some(there)
+      and distance is some(limit)
+      and squared_gap(here, there) > limit.units * limit.units)
+}
+
+spec fn can_cross(lot: Lot, other: Lot) -> Bool {
+  lot.species.key == other.species.key and lot.variety.key != other.variety.key
+}
+
+spec fn was_in_bloom(bloom: Bloom, day: Date) -> Bool {
+  bloom.start is some(start) and bloom.end is some(end) and start <= day <= end
+}
+
+// In square millimeters.
+spec fn squared_gap(a: Location, b: Location) -> Int {
+  east = a.x.units - b.x.units
+  north = a.y.units - b.y.units
+  east * east + north * north
+}
+
+// Pollen goes both ways, so a cross is never blamed on just one of two lots.
+pub proof fn exposure_is_mutual(a: Lot, b: Lot, distance: Distance?) {
+  claim exposure(a, b, distance) == exposure(b, a, distance)
+}
+
+// Leaving cells blank can't make a real exposure look ruled out.
+pub proof fn blanks_hide_nothing(
+  lot: Lot,
+  other: Lot,
+  distance: Distance,
+  lot_record: Lot,
+  other_record: Lot,
+) {
+  require is_partial_record(lot_record, lot), is_partial_record(other_record, other)
+  require exposure(lot, other, distance) is :exposed
+
+  claim exposure(lot_record, other_record, distance) is not :ruled_out
+  claim exposure(lot_record, other_record, none) is not :ruled_out
+}
+
+spec fn is_partial_record(record: Lot, truth: Lot) -> Bool {
+  record.species == truth.species
+    and record.variety == truth.variety
+    and (record.location is none or record.location == truth.location)
+    and (record.bloom.start is none or record.bloom.start == truth.bloom.start)
+    and (record.bloom.end is none or record.bloom.end == truth.bloom.end)
+}

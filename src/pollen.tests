@@ -1,0 +1,58 @@
+import ./records { Meters, Name }
+
+fn planting(variety: Str, location: Location?, start: Str, end: Str) -> Lot {
+  Lot {
+    name: Name(variety),
+    parents: [],
+    species: Name("Bean"),
+    variety: Name(variety),
+    location,
+    bloom: Bloom { start: Date.parse(start), end: Date.parse(end) },
+  }
+}
+
+fn at(x: Meters, y: Meters) -> Location? { Location { x, y } }
+
+fn pinto() -> Lot { planting("Pinto", at(0, 0), "2025-07-10", "2025-07-20") }
+
+// Pinto's exposure to a navy bean, where the isolation distance is 5 m.
+fn to_navy(location: Location?, start: Str = "2025-07-01", end: Str = "2025-07-31") -> Exposure {
+  exposure(pinto(), planting("Navy", location, start, end), 5)
+}
+
+test "the isolation distance itself is too close, and a millimeter more isn't" {
+  expect to_navy(at(-3, 4)) == :exposed
+  expect to_navy(at(-3, 4.001)) == :ruled_out
+}
+
+test "one shared day is an overlap" {
+  expect to_navy(at(1, 1), "2025-07-20", "2025-08-01") == :exposed
+  expect to_navy(at(1, 1), "2025-07-21", "2025-08-01") == :ruled_out
+  expect to_navy(at(1, 1), "2024-12-01", "2025-07-10") == :exposed
+  expect to_navy(at(1, 1), "2024-07-10", "2024-07-20") == :ruled_out
+}
+
+test "the same variety and other species are harmless" {
+  expect exposure(pinto(), Lot { ..pinto(), variety: Name("PINTO") }, 5) == :ruled_out
+  expect exposure(pinto(), Lot { ..pinto(), species: Name("Pea"), variety: Name("Alaska") }, 5)
+    == :ruled_out
+}
+
+test "missing data leaves it unresolved, unless the rest rules a cross out" {
+  expect to_navy(none) == :unresolved
+  expect to_navy(at(1, 1), "", "") == :unresolved
+  expect to_navy(at(1, 1), "2025-07-15", "") == :unresolved
+  expect exposure(pinto(), planting("Navy", at(9000, 0), "2025-07-10", "2025-07-20"), none)
+    == :unresolved
+
+  expect to_navy(none, "2025-07-21", "") == :ruled_out
+  expect to_navy(at(6, 0), "", "") == :ruled_out
+}
+
+test "the largest coordinates don't overflow" {
+  high = Meters.units(Int.max_value())
+  low = Meters.units(Int.min_value())
+  widest = Distance.of(high) else panic("it's positive")
+  expect not is_within(Location { x: low, y: low }, Location { x: high, y: high }, widest)
+  expect is_within(Location { x: 0, y: high }, Location { x: 0, y: 0 }, widest)
+}
