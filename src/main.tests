@@ -1,9 +1,6 @@
 // These tests run the real main on a simulated machine.
 import server/scenarios { CommandResult, run_command, write_file }
-
-const isolation = "species,distance_m\nsquash,800\nbean,6\n"
-
-const header = "lot,parents,species,variety,x_m,y_m,bloom_start,bloom_end\n"
+import ./examples { header, isolation }
 
 fn with_tool(scene: fn()) {
   scenarios.run(

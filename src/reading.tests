@@ -1,9 +1,8 @@
+import ./examples { header, lots_file }
 import ./sheet { BadSheet }
 
-const header = "lot,parents,species,variety,x_m,y_m,bloom_start,bloom_end\n"
-
 fn lot_mistakes(rows: [Str]) -> List<Text> {
-  _ = read_lots(header + rows.join("\n")) catch bad { return describe(bad) }
+  _ = read_lots(lots_file(rows)) catch bad { return describe(bad) }
   []
 }
 

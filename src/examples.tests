@@ -1,0 +1,12 @@
+// Builds records for tests, from rows as a user would write them.
+import ./collection { Collection }
+import ./reading
+
+pub const header = "lot,parents,species,variety,x_m,y_m,bloom_start,bloom_end\n"
+pub const isolation = "species,distance_m\nsquash,800\nbean,6\n"
+
+pub fn lots_file(rows: [Str]) -> Text { header + rows.join("\n") }
+
+pub fn collection_of(rows: [Str]) -> Collection {
+  Collection(reading.read_lots(lots_file(rows)), reading.read_distances(isolation))
+}

@@ -1,0 +1,20 @@
+// Which lots were sown from which. A lot is known here only by its place in the records.
+
+pub type LotId = Size
+
+pub type Pedigree { pub readonly parents: List<List<LotId>> }
+  claim is_linked(@parents)
+
+// Every link leads to a lot that exists.
+pub spec fn is_linked(links: [List<LotId>]) -> Bool {
+  every targets in links {
+    every target in targets { target < links.size }
+  }
+}
+
+pub fn Pedigree.new(take parents: List<List<LotId>>) -> Pedigree {
+  proved require is_linked(parents)
+  claim result.parents == old parents
+
+  Pedigree { parents }
+}
