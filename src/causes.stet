@@ -1,0 +1,113 @@
+// Finds what's wrong with a lot's own planting and record. What it inherits isn't looked at here.
+import ./collection { Collection }
+import ./pedigree { LotId }
+import ./pollen { Exposure }
+import ./records { Lot }
+
+// A flag says that the records show a chance to cross, and a doubt that they can't rule one out.
+pub type Risk = flag | doubt
+
+pub type Cause =
+  // These raise a flag.
+  | exposed_to(LotId)
+  | parent_of_other_variety(LotId)
+  // These raise a doubt.
+  | no_location
+  | no_bloom_start
+  | no_bloom_end
+  | no_isolation_distance
+  | unlisted_parent(Text)
+  | maybe_exposed_to(LotId)
+
+pub fn find(collection: Collection, id: LotId, risk: Risk) -> List<Cause> {
+  require id < collection.lots.size
+  claim result.is_empty() == not has_cause(collection, id, risk)
+
+  match risk {
+    :flag => flag_causes(collection, id)
+    :doubt => doubt_causes(collection, id)
+  }
+}
+
+fn flag_causes(collection: Collection, id: LotId) -> List<Cause> {
+  require id < collection.lots.size
+  claim result.is_empty() == not is_suspect(collection, id)
+
+  lot = collection.lots[id]
+  strangers = collection.pedigree.parents[id].filter(
+    parent => not is_same_variety(lot, collection.lots[parent])
+  )
+  strangers.map(parent => Cause.parent_of_other_variety(parent))
+    + neighbors(collection, id, :exposed).map(other => Cause.exposed_to(other))
+}
+
+fn doubt_causes(collection: Collection, id: LotId) -> List<Cause> {
+  require id < collection.lots.size
+  claim result.is_empty() == not is_doubtful(collection, id)
+
+  lot = collection.lots[id]
+  var causes = List<Cause>()
+  if lot.location is none { causes.push(:no_location) }
+  if lot.bloom.start is none { causes.push(:no_bloom_start) }
+  if lot.bloom.end is none { causes.push(:no_bloom_end) }
+  if collection.isolation_distance(lot) is none { causes.push(:no_isolation_distance) }
+
+  unlisted = lot.parents.filter(name => collection.find(name) is none)
+  causes
+    + unlisted.map(name => Cause.unlisted_parent(name.text))
+    + neighbors(collection, id, :unresolved).map(other => Cause.maybe_exposed_to(other))
+}
+
+fn is_same_variety(a: Lot, b: Lot) -> Bool {
+  a.species.key == b.species.key and a.variety.key == b.variety.key
+}
+
+// Returns the lots to which this one had the given exposure.
+fn neighbors(collection: Collection, id: LotId, wanted: Exposure) -> List<LotId> {
+  require id < collection.lots.size, wanted is not :ruled_out
+  claim every other in result {
+    other < collection.lots.size and has_exposure(collection, id, other, wanted)
+  }
+
+  claim every other in 0..collection.lots.size {
+    if has_exposure(collection, id, other, wanted) { result.has(other) }
+  }
+
+  lot = collection.lots[id]
+  distance = collection.isolation_distance(lot)
+  collection.same_species(id)
+    .filter(other => pollen.exposure(lot, collection.lots[other], distance) == wanted)
+}
+
+// ## What counts as a cause
+
+pub spec fn has_cause(collection: Collection, id: LotId, risk: Risk) -> Bool {
+  match risk {
+    :flag => is_suspect(collection, id)
+    :doubt => is_doubtful(collection, id)
+  }
+}
+
+pub spec fn is_suspect(collection: Collection, id: LotId) -> Bool {
+  lot = collection.lots[id]
+  (any other in 0..collection.lots.size { has_exposure(collection, id, other, :exposed) })
+    or any parent in collection.pedigree.parents[id] {
+      collection.lots[parent].species.key != lot.species.key
+        or collection.lots[parent].variety.key != lot.variety.key
+    }
+}
+
+pub spec fn is_doubtful(collection: Collection, id: LotId) -> Bool {
+  lot = collection.lots[id]
+  lot.location is none
+    or lot.bloom.start is none
+    or lot.bloom.end is none
+    or collection.isolation_distance(lot) is none
+    or (any name in lot.parents { collection.find(name) is none })
+    or any other in 0..collection.lots.size { has_exposure(collection, id, other, :unresolved) }
+}
+
+spec fn has_exposure(collection: Collection, id: LotId, other: Int, wanted: Exposure) -> Bool {
+  lot = collection.lots[id]
+  pollen.exposure(lot, collection.lots[other], collection.isolation_distance(lot)) == wanted
+}
