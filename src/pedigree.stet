@@ -18,3 +18,22 @@ pub fn Pedigree.new(take parents: List<List<LotId>>) -> Pedigree {
 
   Pedigree { parents }
 }
+
+// Returns the lots that were sown from each lot.
+pub fn Pedigree.children(self) -> List<List<LotId>> {
+  claim result.size == @parents.size and is_linked(result)
+  claim every child, parents in @parents {
+    every parent in parents { result[parent].has(child) }
+  }
+
+  claim every parent, children in result {
+    every child in children { @parents[child].has(parent) }
+  }
+
+  var children = List.filled(@parents.size, List<LotId>())
+  for child, parents in @parents {
+    for parent in parents { children[parent].push(child) }
+  }
+
+  children
+}
