@@ -2,7 +2,10 @@
 import cli
 import io
 import printf
+import ./assessment { Assessment, Grade, assess }
+import ./collection { Collection }
 import ./reading
+import ./report
 import ./sheet { BadSheet }
 
 // Reports which seed lots may have crossed with another variety, and why.
@@ -13,7 +16,9 @@ data Options {
 
 Options is cli.Cli { lots as "LOTS", isolation as "ISOLATION" }
 
+const exit_not_clean: u8 = 1
 const exit_bad_records: u8 = 2
+const exit_output_lost: u8 = 3
 
 // Why the records can't be checked, as lines for standard error.
 data Refusal { messages: List<Text> }
@@ -34,14 +39,37 @@ fn complain(message: Str) {
 fn run(options: Options) -> u8 {
   lots = load(options.lots, reading.read_lots)
   distances = load(options.isolation, reading.read_distances)
-  Console.print("{lots.size.with_noun("lot")}, {distances.size.with_noun("isolation distance")}")
-  0
+  print_all(assess(Collection(lots, distances)))
+}
+
+fn print_all(assessment: Assessment) -> u8 {
+  grades = List.filled_by(assessment.collection.lots.size, id => assessment.grade(id))
+  io.with_stdout(add => {
+    for id in 0..grades.size { add(report.entry(assessment, id)) }
+    add("\n" + report.summary(grades))
+  })
+
+  exit_code(grades)
+}
+
+fn exit_code(grades: [Grade]) -> u8 {
+  claim (result == 0) == every grade in grades { grade is :clean }
+
+  if grades.all(grade => grade is :clean) { 0 } else { exit_not_clean }
 }
 
 fn main() -> u8 {
   options = cli.read<Options>("seedcheck") catch e { return cli.report(e) }
-  run(options) catch refusal {
-    for message in refusal.messages { complain(message) }
-    exit_bad_records
+  run(options) catch failure {
+    match failure {
+      Refusal(refusal) => {
+        for message in refusal.messages { complain(message) }
+        exit_bad_records
+      }
+      io.Error(e) => {
+        complain("the report is incomplete: {e.unquoted()}")
+        exit_output_lost
+      }
+    }
   }
 }

@@ -1,6 +1,6 @@
 // These tests run the real main on a simulated machine.
 import server/scenarios { CommandResult, run_command, write_file }
-import ./examples { header, isolation }
+import ./examples { header, isolation, lots_file }
 
 fn with_tool(scene: fn()) {
   scenarios.run(
@@ -11,10 +11,43 @@ fn with_tool(scene: fn()) {
   )
 }
 
-test "the lots and distances are counted" with scenarios {
+fn check(rows: [Str]) -> CommandResult {
+  write_file("lots.csv", lots_file(rows))
+  run_command("lots.csv isolation.csv")
+}
+
+test "a flag and its chain are reported, with exit code 1" with scenarios {
   with_tool(() => {
-    expect run_command("lots.csv isolation.csv")
-      == CommandResult { stdout: "0 lots, 2 isolation distances\n" }
+    expect check([
+      "D20,,squash,Delicata,0,0,2020-07-01,2020-08-15",
+      "D21,D20,squash,Delicata,0,0,2021-07-01,2021-08-15",
+      "A21,,squash,Acorn,300,400,2021-07-20,2021-08-30",
+      "D22,D21,squash,Delicata,0,0,2022-07-01,2022-08-15",
+    ])
+      == CommandResult {
+        exit_code: 1,
+        stdout: """
+          CLEAN    D20  Delicata (squash)
+          FLAGGED  D21  Delicata (squash)
+            D21 grew 500 m from A21 (Acorn), within 800 m; both bloomed 2021-07-20 to 2021-08-15
+          FLAGGED  A21  Acorn (squash)
+            A21 grew 500 m from D21 (Delicata), within 800 m; both bloomed 2021-07-20 to 2021-08-15
+          FLAGGED  D22  Delicata (squash)
+            inherits a flag: D22 <- D21
+              D21 grew 500 m from A21 (Acorn), within 800 m; both bloomed 2021-07-20 to 2021-08-15
+
+          4 lots: 3 flagged, 0 unknown, 1 clean
+
+          """,
+      }
+  })
+}
+
+test "the exit code is 0 only if every lot is clean" with scenarios {
+  with_tool(() => {
+    expect check([]) == CommandResult { stdout: "\n0 lots: 0 flagged, 0 unknown, 0 clean\n" }
+    expect check(["A,,bean,Pinto,0,0,2020-07-01,2020-08-15"]).exit_code == 0
+    expect check(["A,,bean,Pinto,0,0,2020-07-01,"]).exit_code == 1
   })
 }
 

@@ -1,0 +1,51 @@
+import ./assessment { assess }
+import ./examples { collection_of }
+
+fn first_entry(rows: [Str]) -> Text { entry(assess(collection_of(rows)), 0) }
+
+test "a blend has a chain through each parent that passes on a risk" {
+  expect first_entry([
+    "Blend,Child;Good;Navy;Lost,bean,Pinto,0,0,2024-07-01,2024-07-31",
+    "Child,Suspect,bean,Pinto,0,0,2022-07-01,2022-07-31",
+    "Suspect,,bean,Pinto,0,0,2021-07-01,2021-07-31",
+    "Navy,,bean,Navy,1,-1,2021-07-31,2021-08-09",
+    "Good,,bean,Pinto,0,0,2023-07-01,2023-07-31",
+    "Lost,,bean,Pinto,,,2023-07-01,2023-07-31",
+  ]) == """
+    FLAGGED  Blend  Pinto (bean)
+      Blend was sown from Navy, which is Navy (bean)
+      inherits a flag: Blend <- Child <- Suspect
+        Suspect grew 1.414 m from Navy (Navy), within 6 m; both bloomed on 2021-07-31
+      inherits a flag: Blend <- Navy
+        Navy grew 1.414 m from Suspect (Pinto), within 6 m; both bloomed on 2021-07-31
+      inherits a doubt: Blend <- Lost
+        Lost has no location
+
+    """
+}
+
+test "each doubt says what's missing" {
+  expect first_entry(["A,Gone,kale,Nero,0,0,2021-07-01,2021-07-31", "B,,kale,Red,0,0,,"]) == """
+    UNKNOWN  A  Nero (kale)
+      A has no isolation distance for its species, kale
+      A was sown from Gone, which isn't in the records
+      A may have bloomed near B (Red): too little is recorded to tell
+
+    """
+}
+
+test "causes that are left out are counted" {
+  expect first_entry(["A,Gone;Lost,bean,Pinto,,,,"]) == """
+    UNKNOWN  A  Pinto (bean)
+      A has no location
+      A has no date for the start of its bloom
+      A has no date for the end of its bloom
+      and 2 more reasons
+
+    """
+}
+
+test "a name can't fake a line or control the terminal" {
+  expect first_entry(["\"A\nCLEAN\",,bean,\u{1b}[2J,0,0,2021-07-01,2021-07-31"])
+    == "CLEAN    A\u{fffd}CLEAN  \u{fffd}[2J (bean)\n"
+}
