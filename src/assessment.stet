@@ -7,7 +7,8 @@ import ./pollen
 import ./records { Lot }
 import ./trails { Trails }
 
-pub type Grade = flagged | unknown | clean
+// A lot gets the first of these that applies.
+pub type Grade = error | flagged | unknown | clean
 
 // In a crowded field each lot can have every other as a cause, so only a few are kept.
 const causes_kept = 3
@@ -70,8 +71,10 @@ pub fn Assessment.chain(self, id: LotId, risk: Risk) -> List<LotId> {
 
 pub fn Assessment.grade(self, id: LotId) -> Grade {
   require id < @collection.lots.size
-  claim (result is :flagged) == @carries(id, :flag)
+  claim (result is :error) == @collection.pedigree.is_own_ancestor(id)
+  claim (result is :flagged) == (@carries(id, :flag) and result is not :error)
 
+  if @collection.pedigree.is_own_ancestor(id) { return :error }
   if @carries(id, :flag) { :flagged } else if @carries(id, :doubt) { :unknown } else { :clean }
 }
 

@@ -29,6 +29,18 @@ test "a doubt is inherited, and doesn't hide a flag" {
   expect assessment.chain(2, :flag) == [2]
 }
 
+test "a flag passes through a loop" {
+  assessment = assess(collection_of([
+    "Suspect,,bean,Pinto,0,0,2021-07-01,2021-07-31",
+    "Neighbor,,bean,Navy,5,0,2021-07-01,2021-07-31",
+    "A,Suspect;B,bean,Pinto,0,0,2022-07-01,2022-07-31",
+    "B,A,bean,Pinto,0,0,2023-07-01,2023-07-31",
+    "Child,B,bean,Pinto,0,0,2024-07-01,2024-07-31",
+  ]))
+  expect grades(assessment) == [:flagged, :flagged, :error, :error, :flagged]
+  expect assessment.chain(4, :flag) == [4, 3, 2, 0]
+}
+
 test "a crowded lot keeps its first causes, and counts them all" {
   rows = List.filled_by(6, n => "L{n},,bean,V{n},0,0,2021-07-01,2021-07-31")
   assessment = assess(collection_of(rows.map(row => row[..])))

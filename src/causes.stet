@@ -12,6 +12,7 @@ pub type Cause =
   | exposed_to(LotId)
   | parent_of_other_variety(LotId)
   // These raise a doubt.
+  | own_ancestor
   | no_location
   | no_bloom_start
   | no_bloom_end
@@ -47,6 +48,7 @@ fn doubt_causes(collection: Collection, id: LotId) -> List<Cause> {
 
   lot = collection.lots[id]
   var causes = List<Cause>()
+  if collection.pedigree.is_own_ancestor(id) { causes.push(:own_ancestor) }
   if lot.location is none { causes.push(:no_location) }
   if lot.bloom.start is none { causes.push(:no_bloom_start) }
   if lot.bloom.end is none { causes.push(:no_bloom_end) }
@@ -99,7 +101,8 @@ pub spec fn is_suspect(collection: Collection, id: LotId) -> Bool {
 
 pub spec fn is_doubtful(collection: Collection, id: LotId) -> Bool {
   lot = collection.lots[id]
-  lot.location is none
+  collection.pedigree.is_own_ancestor(id)
+    or lot.location is none
     or lot.bloom.start is none
     or lot.bloom.end is none
     or collection.isolation_distance(lot) is none

@@ -36,7 +36,7 @@ test "a flag and its chain are reported, with exit code 1" with scenarios {
             inherits a flag: D22 <- D21
               D21 grew 500 m from A21 (Acorn), within 800 m; both bloomed 2021-07-20 to 2021-08-15
 
-          4 lots: 3 flagged, 0 unknown, 1 clean
+          4 lots: 0 error, 3 flagged, 0 unknown, 1 clean
 
           """,
       }
@@ -45,9 +45,41 @@ test "a flag and its chain are reported, with exit code 1" with scenarios {
 
 test "the exit code is 0 only if every lot is clean" with scenarios {
   with_tool(() => {
-    expect check([]) == CommandResult { stdout: "\n0 lots: 0 flagged, 0 unknown, 0 clean\n" }
+    expect check([])
+      == CommandResult { stdout: "\n0 lots: 0 error, 0 flagged, 0 unknown, 0 clean\n" }
     expect check(["A,,bean,Pinto,0,0,2020-07-01,2020-08-15"]).exit_code == 0
     expect check(["A,,bean,Pinto,0,0,2020-07-01,"]).exit_code == 1
+  })
+}
+
+test "a loop is an error, and the other lots are still checked" with scenarios {
+  with_tool(() => {
+    expect check([
+      "A,B,bean,Pinto,0,0,2020-07-01,2020-08-15",
+      "B,A,bean,Pinto,0,0,2021-07-01,2021-08-15",
+      "Child,B,bean,Pinto,0,0,2022-07-01,2022-08-15",
+      "Other,,bean,Pinto,0,0,2022-07-01,2022-08-15",
+    ])
+      == CommandResult {
+        exit_code: 2,
+        stdout: """
+          ERROR    A  Pinto (bean)
+            A is its own ancestor: A <- B <- A
+            inherits a doubt: A <- B
+              B is its own ancestor: B <- A <- B
+          ERROR    B  Pinto (bean)
+            B is its own ancestor: B <- A <- B
+            inherits a doubt: B <- A
+              A is its own ancestor: A <- B <- A
+          UNKNOWN  Child  Pinto (bean)
+            inherits a doubt: Child <- B
+              B is its own ancestor: B <- A <- B
+          CLEAN    Other  Pinto (bean)
+
+          4 lots: 2 error, 0 flagged, 1 unknown, 1 clean
+
+          """,
+      }
   })
 }
 

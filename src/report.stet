@@ -16,6 +16,7 @@ pub fn entry(assessment: Assessment, id: LotId) -> Text {
     for parent in collection.pedigree.parents[id] {
       if not assessment.carries(parent, risk) { continue }
       chain = [id] + assessment.chain(parent, risk)
+      if chain[1..].has(id) { continue }  // It's the lot's own risk, come back around a loop.
       source = chain[chain.size - 1]
       text.add(inherited_lines(collection, chain, risk, assessment.findings(source, risk)))
     }
@@ -65,6 +66,8 @@ fn explain(collection: Collection, id: LotId, cause: Cause) -> Text {
       stranger = collection.lots[parent]
       "was sown from {stranger.name.text}, which is {kind(stranger)}"
     }
+    :own_ancestor =>
+      "is its own ancestor: {chain_text(collection, collection.pedigree.loop_through(id))}"
     :no_location => "has no location"
     :no_bloom_start => "has no date for the start of its bloom"
     :no_bloom_end => "has no date for the end of its bloom"

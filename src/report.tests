@@ -45,6 +45,18 @@ test "causes that are left out are counted" {
     """
 }
 
+test "a lot that's its own parent keeps its flag, but doesn't inherit from itself" {
+  expect first_entry([
+    "A,A,bean,Pinto,0,0,2021-07-01,2021-07-31",
+    "B,,bean,Navy,0,0,2021-07-01,2021-07-31",
+  ]) == """
+    ERROR    A  Pinto (bean)
+      A grew 0 m from B (Navy), within 6 m; both bloomed 2021-07-01 to 2021-07-31
+      A is its own ancestor: A <- A
+
+    """
+}
+
 test "a name can't fake a line or control the terminal" {
   expect first_entry(["\"A\nCLEAN\",,bean,\u{1b}[2J,0,0,2021-07-01,2021-07-31"])
     == "CLEAN    A\u{fffd}CLEAN  \u{fffd}[2J (bean)\n"
