@@ -1,10 +1,11 @@
-// seedcheck LOTS ISOLATION
+// seedcheck LOTS ISOLATION [--lot NAME]
 import cli
 import io
 import printf
 import ./assessment { Assessment, Grade, assess }
 import ./collection { Collection }
 import ./reading
+import ./records { Name }
 import ./report
 import ./sheet { BadSheet }
 
@@ -12,9 +13,12 @@ import ./sheet { BadSheet }
 data Options {
   lots: cli.File,       // a CSV file with a row for each seed lot
   isolation: cli.File,  // a CSV file with the columns species and distance_m
+  lot: Text?,           // report on this lot alone, with every cause in all its ancestors
 }
 
-Options is cli.Cli { lots as "LOTS", isolation as "ISOLATION" }
+Options is cli.Cli {
+  lots as "LOTS", isolation as "ISOLATION", lot as "--lot NAME"
+}
 
 const exit_not_clean: u8 = 1
 const exit_bad_records: u8 = 2
@@ -39,7 +43,15 @@ fn complain(message: Str) {
 fn run(options: Options) -> u8 {
   lots = load(options.lots, reading.read_lots)
   distances = load(options.isolation, reading.read_distances)
-  print_all(assess(Collection(lots, distances)))
+  assessment = assess(Collection(lots, distances))
+  if options.lot is some(name) { print_one(assessment, name) } else { print_all(assessment) }
+}
+
+fn print_one(assessment: Assessment, name: Str) -> u8 {
+  id = assessment.collection.find(Name(name))
+    else fail Refusal { messages: ["there's no lot named {name}"] }
+  io.with_stdout(add => report.history(assessment, id, piece => add(piece)))
+  exit_code([assessment.grade(id)])
 }
 
 fn print_all(assessment: Assessment) -> u8 {

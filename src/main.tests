@@ -83,6 +83,20 @@ test "a loop is an error, and the other lots are still checked" with scenarios {
   })
 }
 
+test "--lot reports on one lot, and the exit code is that lot's" with scenarios {
+  with_tool(() => {
+    write_file("lots.csv", lots_file([
+      "A,,bean,Pinto,0,0,2020-07-01,2020-08-15", "B,A,bean,Pinto,,,2021-07-01,2021-08-15",
+    ]))
+    expect run_command("lots.csv isolation.csv --lot a")
+      == CommandResult { stdout: "CLEAN    A  Pinto (bean)\n" }
+    expect run_command("lots.csv isolation.csv --lot B")
+      == CommandResult { exit_code: 1, stdout: "UNKNOWN  B  Pinto (bean)\n  B has no location\n" }
+    expect run_command("lots.csv isolation.csv --lot C")
+      == CommandResult { exit_code: 2, stderr: "seedcheck: there's no lot named C\n" }
+  })
+}
+
 test "a file that's missing or has mistakes is refused" with scenarios {
   with_tool(() => {
     expect run_command("gone.csv isolation.csv")

@@ -5,6 +5,7 @@ import ./causes { Cause, Risk }
 import ./collection { Collection }
 import ./pedigree { LotId }
 import ./records { Location, Lot, Meters }
+import ./trails
 
 // A lot's grade and its own causes, and for each parent that passes on a risk, the chain to the
 // nearest planting that the risk comes from.
@@ -23,6 +24,29 @@ pub fn entry(assessment: Assessment, id: LotId) -> Text {
   }
 
   text
+}
+
+// Like `entry`, but leaves nothing out: it has every ancestor that a risk comes from, nearest
+// first, with all of its causes. That can be long, so it's passed to `add` in pieces.
+pub fn history<E>(assessment: Assessment, id: LotId, add: fn(Str) fails E) {
+  collection = assessment.collection
+  is_this_lot = List.filled_by(collection.lots.size, other => other == id)
+  ancestry = trails.search(collection.pedigree.parents, is_this_lot)
+  ancestors = ancestry.nearest_first()
+
+  add(heading(assessment, id))
+  for risk in Risk.all {
+    for source in ancestors {
+      if assessment.findings(source, risk).count == 0 { continue }
+      all = causes.find(collection, source, risk)
+      findings = Findings { first: all, count: all.size }
+      if source == id {
+        add(findings_lines(collection, id, findings, "  "))
+      } else {
+        add(inherited_lines(collection, ancestry.way_back(source).reversed(), risk, findings))
+      }
+    }
+  }
 }
 
 pub fn summary(grades: [Grade]) -> Text {
@@ -51,7 +75,7 @@ fn findings_lines(collection: Collection, id: LotId, findings: Findings, indent:
 
   left_out = findings.count - findings.first.size
   if left_out > 0 {
-    text.add(line("{indent}and {left_out.with_noun("more reason")}"))
+    text.add(line("{indent}and {left_out.with_noun("more reason")}, which --lot lists"))
   }
 
   text

@@ -24,6 +24,34 @@ test "a blend has a chain through each parent that passes on a risk" {
     """
 }
 
+test "a history has every suspect ancestor once, with all of its causes" {
+  assessment = assess(collection_of([
+    "Old,Gone,bean,Pinto,,,,",
+    "First,Old,bean,Pinto,0,0,2021-07-01,2021-07-31",
+    "Second,First,bean,Pinto,0,0,2022-07-01,2022-07-31",
+    "Twin,First,bean,Pinto,50,0,2022-07-01,2022-07-31",
+    "Latest,Second;Twin,bean,Pinto,0,0,2023-07-01,",
+    "N,,bean,Navy,0,2,2021-07-01,2022-07-01",
+  ]))
+  var text = ""
+  history(assessment, 4, piece => text.add(piece))
+  expect text == """
+    FLAGGED  Latest  Pinto (bean)
+      inherits a flag: Latest <- Second
+        Second grew 2 m from N (Navy), within 6 m; both bloomed on 2022-07-01
+      inherits a flag: Latest <- Second <- First
+        First grew 2 m from N (Navy), within 6 m; both bloomed 2021-07-01 to 2021-07-31
+      Latest has no date for the end of its bloom
+      inherits a doubt: Latest <- Second <- First <- Old
+        Old has no location
+        Old has no date for the start of its bloom
+        Old has no date for the end of its bloom
+        Old was sown from Gone, which isn't in the records
+        Old may have bloomed near N (Navy): too little is recorded to tell
+
+    """
+}
+
 test "each doubt says what's missing" {
   expect first_entry(["A,Gone,kale,Nero,0,0,2021-07-01,2021-07-31", "B,,kale,Red,0,0,,"]) == """
     UNKNOWN  A  Nero (kale)
@@ -40,7 +68,7 @@ test "causes that are left out are counted" {
       A has no location
       A has no date for the start of its bloom
       A has no date for the end of its bloom
-      and 2 more reasons
+      and 2 more reasons, which --lot lists
 
     """
 }

@@ -64,6 +64,16 @@ pub fn search(links: [List<LotId>], is_start: [Bool]) -> Trails {
 
 pub fn Trails.reaches(self, id: LotId) -> Bool { @steps[id] is not none }
 
+// Returns the lots that were reached, beginning with the starts.
+pub fn Trails.nearest_first(self) -> List<LotId> {
+  var reached = List<(Int, LotId)>()
+  for id, slot in @steps {
+    if slot is some(step) { reached.push((step.depth, id)) }
+  }
+
+  reached.sorted().map(((_, id)) => id)
+}
+
 // Returns a shortest way from this lot back to a start, including both ends.
 pub fn Trails.way_back(self, id: LotId) -> List<LotId> {
   require id < @steps.size and @reaches(id)

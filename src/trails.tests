@@ -6,6 +6,7 @@ test "the way back is the shortest, to the nearest start" {
   expect trails.way_back(3) == [3, 0]
   expect trails.way_back(5) == [5, 4]
   expect not trails.reaches(6)
+  expect trails.nearest_first() == [0, 4, 1, 3, 5, 2]
 }
 
 test "a loop is followed once, and isn't reached by itself" {
