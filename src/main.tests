@@ -65,12 +65,8 @@ test "a loop is an error, and the other lots are still checked" with scenarios {
         stdout: """
           ERROR    A  Pinto (bean)
             A is its own ancestor: A <- B <- A
-            inherits a doubt: A <- B
-              B is its own ancestor: B <- A <- B
           ERROR    B  Pinto (bean)
             B is its own ancestor: B <- A <- B
-            inherits a doubt: B <- A
-              A is its own ancestor: A <- B <- A
           UNKNOWN  Child  Pinto (bean)
             inherits a doubt: Child <- B
               B is its own ancestor: B <- A <- B

@@ -14,6 +14,9 @@ pub fn entry(assessment: Assessment, id: LotId) -> Text {
   var text = heading(assessment, id)
   for risk in Risk.all {
     text.add(findings_lines(collection, id, assessment.findings(id, risk), "  "))
+
+    // Every lot in a loop inherits the loop's doubt, which would only repeat the error.
+    if risk is :doubt and collection.pedigree.is_own_ancestor(id) { continue }
     for parent in collection.pedigree.parents[id] {
       if not assessment.carries(parent, risk) { continue }
       chain = [id] + assessment.chain(parent, risk)
