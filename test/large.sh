@@ -1,0 +1,47 @@
+#!/bin/sh
+# Runs the built program, $PROGRAM, on records far larger than any seed saver's.
+set -eu
+
+header=lot,parents,species,variety,x_m,y_m,bloom_start,bloom_end
+awk 'BEGIN { print "species,distance_m"; for (s = 0; s < 20; s++) print "s" s ",10" }' > isolation.csv
+
+# Checks the exit code, and leaves the report in the file out.
+expect_exit() {
+  expected=$1
+  shift
+  code=0
+  "$PROGRAM" "$@" > out || code=$?
+  [ "$code" = "$expected" ] || { echo "$*: expected exit code $expected, but got $code"; exit 1; }
+}
+
+expect_same() { [ "$1" = "$2" ] || { echo "expected '$2', but got '$1'"; exit 1; }; }
+
+# 2,500 varieties of 20 species are regrown for 40 years. They're well apart, except that v20 grew
+# beside v0 in the 11th year, which flags 30 generations of each.
+awk -v header=$header 'BEGIN {
+  print header
+  for (year = 0; year < 40; year++) for (v = 0; v < 2500; v++) {
+    parent = year ? "L" (year - 1) "-" v : ""
+    x = (year == 10 && v == 20) ? 10 : v
+    printf "L%d-%d,%s,s%d,v%d,%d,0,%d-07-01,%d-07-31\n", year, v, parent, v % 20, v, x, 1980 + year, 1980 + year
+  }
+}' > wide.csv
+expect_exit 1 wide.csv isolation.csv
+expect_same "$(tail -n 1 out)" '100,000 lots: 0 error, 60 flagged, 0 unknown, 99,940 clean'
+
+# A flag comes down 9,000 generations, with every one of them in its chain.
+awk -v header=$header 'BEGIN {
+  print header
+  print "Neighbor,,s0,other,1,0,1000-07-01,1000-07-31"
+  for (g = 0; g < 9000; g++) {
+    printf "G%d,%s,s0,v,0,0,%d-07-01,%d-07-31\n", g, (g ? "G" (g - 1) : ""), 1000 + g, 1000 + g
+  }
+}' > deep.csv
+expect_exit 1 deep.csv isolation.csv --lot G8999
+expect_same "$(sed -n 2p out | tr ' ' '\n' | grep -c '^G')" 9000
+grep -q '^    G0 grew 1 m from Neighbor' out
+
+# The same line is closed into a loop, by making its last lot the parent of its first.
+sed 's/^G0,,/G0,G8999,/' deep.csv > loop.csv
+summary=$("$PROGRAM" loop.csv isolation.csv | tail -n 1)  # The whole report is too large to keep.
+expect_same "$summary" '9,001 lots: 9,000 error, 1 flagged, 0 unknown, 0 clean'
