@@ -22,3 +22,17 @@ Where the spec leaves room, the tool takes the side that doesn't call doubtful s
 5. A lot that's listed as its own ancestor is reported as an error, and the other lots are still
    checked.
 6. No lot is flagged without a cause in its own planting or an ancestor's.
+
+## Other rules
+- A cell that can't be understood, a repeated lot or species, or a bloom that ends before it starts
+  stops the run with no report. Each bad row of the first bad file is listed with its line, as far
+  as the file is valid CSV.
+- Lengths have at most three decimals, and a distance can't be negative. A blank distance, or just
+  one of `x_m` and `y_m`, counts as missing.
+- A missing end of a bloom could be any later day, even in another year, and a missing start any
+  earlier one.
+- A parent of another species counts as another variety. So does a variety that was renamed.
+- A lot's name can't have a semicolon. A parent that's listed twice counts once.
+- Dates aren't compared between a parent and its child.
+- Lots are reported in the file's order, and a lot's doubts are shown even if it's flagged. An
+  ERROR's entry leaves out the doubts that it inherits, which `--lot` lists.

@@ -1,0 +1,3 @@
+species,distance_m
+Cucurbita pepo,800
+Phaseolus vulgaris,6
