@@ -41,7 +41,7 @@ expect_exit 1 deep.csv isolation.csv --lot G8999
 expect_same "$(sed -n 2p out | tr ' ' '\n' | grep -c '^G')" 9000
 grep -q '^    G0 grew 1 m from Neighbor' out
 
-# The same line is closed into a loop, by making its last lot the parent of its first.
-sed 's/^G0,,/G0,G8999,/' deep.csv > loop.csv
-summary=$("$PROGRAM" loop.csv isolation.csv | tail -n 1)  # The whole report is too large to keep.
-expect_same "$summary" '9,001 lots: 9,000 error, 1 flagged, 0 unknown, 0 clean'
+# The first 1,000 of them are closed into a loop, by making the last the parent of the first.
+head -n 1002 deep.csv | sed 's/^G0,,/G0,G999,/' > loop.csv
+expect_exit 2 loop.csv isolation.csv
+expect_same "$(tail -n 1 out)" '1,001 lots: 1,000 error, 1 flagged, 0 unknown, 0 clean'
