@@ -66,11 +66,7 @@ fn index_names(lots: [Lot]) -> Map<Text, LotId> {
   claim is_name_index(result, lots)
 
   var ids = Map<Text, LotId>()
-  for id, lot in lots {
-    invariant is_name_index(ids, lots[..id])
-
-    ids[lot.name.key] = id
-  }
+  for id, lot in lots { ids[lot.name.key] = id }
 
   ids
 }

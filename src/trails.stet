@@ -22,7 +22,6 @@ pub fn search(links: [List<LotId>], is_start: [Bool]) -> Trails {
     is_start.map(starts => if starts { Step { previous: none, depth: 0 } } else { none })
   var queue = List<LotId>()
   for id, starts in is_start {
-    invariant every queued in queue { queued < id and is_start[queued] }
     invariant every earlier in 0..id {
       if is_start[earlier] { queue.has(earlier) }
     }
@@ -34,6 +33,8 @@ pub fn search(links: [List<LotId>], is_start: [Bool]) -> Trails {
   while done < queue.size {
     invariant 0 <= done <= queue.size and is_sound(steps, links, is_start) and leads_back(steps)
     invariant is_queue_of(steps, queue)
+
+    // No link from a finished lot is missed, and in the end every lot that was reached is finished.
     invariant every at in 0..done {
       every next in links[queue[at]] { steps[next] is not none }
     }
@@ -42,7 +43,6 @@ pub fn search(links: [List<LotId>], is_start: [Bool]) -> Trails {
     depth = (steps[current] else panic("a queued lot has been reached")).depth
     for seen, next in links[current] {
       invariant is_sound(steps, links, is_start) and leads_back(steps) and is_queue_of(steps, queue)
-      invariant done < queue.size and queue[done] == current
       invariant steps[current] is some(step) and step.depth == depth
       invariant every at in 0..done {
         every later in links[queue[at]] { steps[later] is not none }
