@@ -1,6 +1,6 @@
 // Compares the whole path from CSV text to report with a slow model that's written from the spec's
 // words. The values are few, so that plots, blooms and names often coincide.
-import ./assessment { assess }
+import ./assessment { Assessment, assess }
 import ./collection { Collection }
 import ./examples { isolation, lots_file }
 import ./reading
@@ -46,6 +46,25 @@ fn Row.may_bloom_on(self, day: Int) -> Bool {
   (not @has_start() or @start() <= day) and (not @has_end() or day <= @end())
 }
 
+// Every first and last day that the blanks could be filled with, from a day before any that a row
+// has to a day after.
+fn Row.possible_blooms(self) -> List<(Int, Int)> {
+  var blooms = List<(Int, Int)>()
+  for start in 0..=10 {
+    for end in start..=10 {
+      if (not @has_start() or start == @start()) and (not @has_end() or end == @end()) {
+        blooms.push((start, end))
+      }
+    }
+  }
+
+  blooms
+}
+
+fn Row.must_bloom_on(self, day: Int) -> Bool {
+  @possible_blooms().all(((start, end)) => start <= day <= end)
+}
+
 fn Row.text(self, number: Int) -> Text {
   parents = @parent_list().map(parent => "L{parent}").join(";")
   location = if @has_location() { "{@x},{@y}" } else { "," }
@@ -67,6 +86,18 @@ fn may_have_crossed(a: Row, b: Row) -> Bool {
     and days.any(day => a.may_bloom_on(day) and b.may_bloom_on(day))
 }
 
+// Whether the two would be flagged whatever dates filled their blanks.
+fn must_be_flagged(a: Row, b: Row) -> Bool {
+  a.has_location()
+    and b.has_location()
+    and a.species.distance is not none
+    and may_have_crossed(a, b)
+    and a.possible_blooms().all(((start, end)) => {
+      b.possible_blooms()
+        .all(((other_start, other_end)) => start <= other_end and other_start <= end)
+    })
+}
+
 fn listed_parents(rows: [Row], number: Int) -> List<Int> {
   rows[number].parent_list().filter(parent => parent < rows.size)
 }
@@ -82,11 +113,9 @@ fn ancestors(rows: [Row], number: Int) -> Set<Int> {
 
 fn is_suspect(rows: [Row], number: Int) -> Bool {
   row = rows[number]
-  is_known = row.is_complete() and row.species.distance is not none
-  (is_known and rows.any(other => other.is_complete() and may_have_crossed(row, other)))
-    or listed_parents(rows, number).any(parent => {
-      rows[parent].species != row.species or rows[parent].variety != row.variety
-    })
+  rows.any(other => must_be_flagged(row, other)) or listed_parents(rows, number).any(parent => {
+    rows[parent].species != row.species or rows[parent].variety != row.variety
+  })
 }
 
 fn is_beyond_doubt(rows: [Row], number: Int) -> Bool {
@@ -119,10 +148,14 @@ fn checked_sources(rows: [Row], number: Int, text: Str) -> Set<Int> {
   sources
 }
 
-fn check_against_model(rows: [Row]) {
+fn assess_rows(rows: [Row]) -> Assessment {
   lines = List.filled_by(rows.size, number => rows[number].text(number))
   lots = reading.read_lots(lots_file(lines.map(line => line[..])))
-  assessment = assess(Collection(lots, reading.read_distances(isolation)))
+  assess(Collection(lots, reading.read_distances(isolation)))
+}
+
+fn check_against_model(rows: [Row]) {
+  assessment = assess_rows(rows)
   for number in 0..rows.size {
     entry = report.entry(assessment, number)
     var history = ""
@@ -152,6 +185,55 @@ test "grades and chains match the model, for well-kept pedigrees" (rows: [Row; 8
   }
 
   check_against_model(tidy)
+}
+
+// A bean with each bloom that fits in four days, and each choice of dates left blank.
+fn beans(variety: Variety, x: Coordinate) -> List<Row> {
+  var rows = List<Row>()
+  for start in 1..=4 {
+    for end in start..=4 {
+      for gap in [0, 12, 13, 14] {
+        rows.push(Row {
+          parents: (none, none),
+          species: :bean,
+          variety,
+          x,
+          y: 0,
+          days: (start, end),
+          gap,
+        })
+      }
+    }
+  }
+
+  rows
+}
+
+test "an entry has just the overlap that the records show, and every blank, for all small blooms" {
+  for row in beans(:red, 0) {
+    for other in beans(:white, 1) {
+      var reasons = List<Text>()
+      is_flagged = must_be_flagged(row, other)
+      if is_flagged {
+        days = List
+          .filled_by(9, index => index + 1)
+          .filter(day => row.must_bloom_on(day) and other.must_bloom_on(day))
+          .map(day => "2025-07-0{day}")
+        span = if days.size == 1 { "on {days[0]}" } else { "{days[0]} to {days[days.size - 1]}" }
+        reasons.push("grew 1 m from L1 (white), within 6 m; both bloomed {span}")
+      }
+
+      if not row.has_start() { reasons.push("has no date for the start of its bloom") }
+      if not row.has_end() { reasons.push("has no date for the end of its bloom") }
+      if not is_flagged and may_have_crossed(row, other) {
+        reasons.push("may have bloomed near L1 (white): too little is recorded to tell")
+      }
+
+      heading = "{expected_grade([row, other], 0).pad_end(7)}  L0  red (bean)\n"
+      expect report.entry(assess_rows([row, other]), 0)
+        == heading + reasons.map(reason => "  L0 {reason}\n").join("")
+    }
+  }
 }
 
 test "a damaged file is refused or reported, with no crash or hang" (position: u16, new_byte: u8?) {

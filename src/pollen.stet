@@ -100,10 +100,54 @@ pub proof fn blanks_hide_nothing(
   claim exposure(lot_record, other_record, none) is not :ruled_out
 }
 
+// If two plantings would be exposed whatever dates filled their blanks, they're exposed already.
+pub proof fn blanks_hide_no_sure_cross(lot: Lot, other: Lot, distance: Distance?) {
+  require every bloom: Bloom, other_bloom: Bloom {
+    if fills_in(bloom, lot.bloom) and fills_in(other_bloom, other.bloom) {
+      was_exposed(Lot { ..lot, bloom }, Lot { ..other, bloom: other_bloom }, distance)
+    }
+  }
+
+  // These overlap only because the calendar runs out, and on no day that the records show.
+  require not (is_undated(lot.bloom) and spans_the_calendar(other.bloom))
+  require not (is_undated(other.bloom) and spans_the_calendar(lot.bloom))
+
+  claim exposure(lot, other, distance) is :exposed
+}
+
+// An exposure never rests on a guess: it's still there whatever the blanks turn out to hold.
+pub proof fn blanks_invent_nothing(
+  lot: Lot,
+  other: Lot,
+  distance: Distance?,
+  lot_record: Lot,
+  other_record: Lot,
+) {
+  require is_partial_record(lot_record, lot), is_partial_record(other_record, other)
+  require exposure(lot_record, other_record, distance) is :exposed
+
+  claim exposure(lot, other, distance) is :exposed
+}
+
 spec fn is_partial_record(record: Lot, truth: Lot) -> Bool {
   record.species == truth.species
     and record.variety == truth.variety
     and (record.location is none or record.location == truth.location)
-    and (record.bloom.start is none or record.bloom.start == truth.bloom.start)
-    and (record.bloom.end is none or record.bloom.end == truth.bloom.end)
+    and keeps_dates(truth.bloom, record.bloom)
+}
+
+spec fn fills_in(bloom: Bloom, record: Bloom) -> Bool {
+  bloom.is_complete() and keeps_dates(bloom, record)
+}
+
+spec fn keeps_dates(bloom: Bloom, record: Bloom) -> Bool {
+  (record.start is none or record.start == bloom.start)
+    and (record.end is none or record.end == bloom.end)
+}
+
+spec fn is_undated(bloom: Bloom) -> Bool { bloom.start is none and bloom.end is none }
+
+spec fn spans_the_calendar(bloom: Bloom) -> Bool {
+  bloom.start == Date { year: 0, month: 1, day: 1 }
+    and bloom.end == Date { year: 9999, month: 12, day: 31 }
 }
