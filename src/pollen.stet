@@ -1,6 +1,6 @@
 // Decides whether pollen could have carried between two plantings.
 import time { Date }
-import ./records { Bloom, Distance, Location, Lot }
+import ./records { Bloom, Days, Distance, Location, Lot }
 
 // It's unresolved if the answer depends on something that wasn't recorded.
 pub type Exposure = ruled_out | unresolved | exposed
@@ -21,7 +21,22 @@ pub fn exposure(lot: Lot, other: Lot, distance: Distance?) -> Exposure {
   (some(here), some(there), some(limit)) =
     (lot.location, other.location, distance) else return :unresolved
   if not is_within(here, there, limit) { return :ruled_out }
-  if lot.bloom.is_complete() and other.bloom.is_complete() { :exposed } else { :unresolved }
+  if shared_days(lot.bloom, other.bloom) is none { :unresolved } else { :exposed }
+}
+
+// The days on which the records show both plantings in flower, if there are any.
+pub fn shared_days(a: Bloom, b: Bloom) -> Days? {
+  claim if result is some(days) { days.first <= days.last }
+  claim every day: Date {
+    (result is some(days) and days.first <= day <= days.last)
+      == (was_in_bloom(a, day) and was_in_bloom(b, day))
+  }
+
+  ours = try a.known_days()
+  theirs = try b.known_days()
+  first = max(ours.first, theirs.first)
+  last = min(ours.last, theirs.last)
+  if first <= last { Days { first, last } } else { none }
 }
 
 fn ends_before(first: Bloom, second: Bloom) -> Bool {
@@ -48,10 +63,9 @@ pub spec fn was_exposed(lot: Lot, other: Lot, distance: Distance?) -> Bool {
     and other.location is some(there)
     and distance is some(limit)
     and squared_gap(here, there) <= limit.units * limit.units
-    and lot.bloom.start is some(start)
-    and other.bloom.start is some(other_start)
-    and (was_in_bloom(lot.bloom, other_start) and other.bloom.end is not none
-      or was_in_bloom(other.bloom, start) and lot.bloom.end is not none)
+    and any day: Date {
+      was_in_bloom(lot.bloom, day) and was_in_bloom(other.bloom, day)
+    }
 }
 
 // What was recorded is enough to show that the two didn't cross.
@@ -70,7 +84,9 @@ spec fn can_cross(lot: Lot, other: Lot) -> Bool {
 }
 
 spec fn was_in_bloom(bloom: Bloom, day: Date) -> Bool {
-  bloom.start is some(start) and bloom.end is some(end) and start <= day <= end
+  bloom.start == day
+    or bloom.end == day
+    or (bloom.start is some(start) and bloom.end is some(end) and start <= day <= end)
 }
 
 // In square millimeters.
@@ -113,6 +129,16 @@ pub proof fn blanks_hide_no_sure_cross(lot: Lot, other: Lot, distance: Distance?
   require not (is_undated(other.bloom) and spans_the_calendar(lot.bloom))
 
   claim exposure(lot, other, distance) is :exposed
+
+  // The fillings that overlap least are the shortest, with an undated bloom at either end of time.
+  spec early = Lot { ..lot, bloom: shortest(lot.bloom, earliest_day) }
+  spec late = Lot { ..lot, bloom: shortest(lot.bloom, latest_day) }
+  spec other_early = Lot { ..other, bloom: shortest(other.bloom, earliest_day) }
+  spec other_late = Lot { ..other, bloom: shortest(other.bloom, latest_day) }
+  prove fills_in(early.bloom, lot.bloom) and fills_in(other_late.bloom, other.bloom)
+  prove fills_in(late.bloom, lot.bloom) and fills_in(other_early.bloom, other.bloom)
+  prove was_exposed(early, other_late, distance)
+  prove was_exposed(late, other_early, distance)
 }
 
 // An exposure never rests on a guess: it's still there whatever the blanks turn out to hold.
@@ -137,7 +163,7 @@ spec fn is_partial_record(record: Lot, truth: Lot) -> Bool {
 }
 
 spec fn fills_in(bloom: Bloom, record: Bloom) -> Bool {
-  bloom.is_complete() and keeps_dates(bloom, record)
+  bloom.start is not none and bloom.end is not none and keeps_dates(bloom, record)
 }
 
 spec fn keeps_dates(bloom: Bloom, record: Bloom) -> Bool {
@@ -145,9 +171,16 @@ spec fn keeps_dates(bloom: Bloom, record: Bloom) -> Bool {
     and (record.end is none or record.end == bloom.end)
 }
 
+// Fills in a bloom with as few days as it can. One that has no dates gets just `day`.
+spec fn shortest(bloom: Bloom, day: Date) -> Bloom {
+  Bloom { start: bloom.start else bloom.end else day, end: bloom.end else bloom.start else day }
+}
+
 spec fn is_undated(bloom: Bloom) -> Bool { bloom.start is none and bloom.end is none }
 
 spec fn spans_the_calendar(bloom: Bloom) -> Bool {
-  bloom.start == Date { year: 0, month: 1, day: 1 }
-    and bloom.end == Date { year: 9999, month: 12, day: 31 }
+  bloom.start == earliest_day and bloom.end == latest_day
 }
+
+const earliest_day = Date { year: 0, month: 1, day: 1 }
+const latest_day = Date { year: 9999, month: 12, day: 31 }

@@ -32,6 +32,17 @@ test "one shared day is an overlap" {
   expect to_navy(at(1, 1), "2024-07-10", "2024-07-20") == :ruled_out
 }
 
+test "a lone start or end is a day in flower" {
+  day = each("2025-07-10", "2025-07-15", "2025-07-20")
+  expect to_navy(at(1, 1), day, "") == :exposed
+  expect to_navy(at(1, 1), "", day) == :exposed
+}
+
+test "a planting with no dates shares no known day, even with the longest bloom" {
+  endless = planting("Navy", at(1, 1), "0000-01-01", "9999-12-31")
+  expect exposure(planting("Pinto", at(0, 0), "", ""), endless, 5) == :unresolved
+}
+
 test "the same variety and other species are harmless" {
   expect exposure(pinto(), Lot { ..pinto(), variety: Name("PINTO") }, 5) == :ruled_out
   expect exposure(pinto(), Lot { ..pinto(), species: Name("Pea"), variety: Name("Alaska") }, 5)
@@ -41,7 +52,10 @@ test "the same variety and other species are harmless" {
 test "missing data leaves it unresolved, unless the rest rules a cross out" {
   expect to_navy(none) == :unresolved
   expect to_navy(at(1, 1), "", "") == :unresolved
-  expect to_navy(at(1, 1), "2025-07-15", "") == :unresolved
+  expect to_navy(at(1, 1), "2025-07-09", "") == :unresolved
+  expect to_navy(at(1, 1), "", "2025-07-21") == :unresolved
+  expect to_navy(none, "2025-07-15", "") == :unresolved
+  expect exposure(pinto(), planting("Navy", at(0, 0), "2025-07-15", ""), none) == :unresolved
   expect exposure(pinto(), planting("Navy", at(9000, 0), "2025-07-10", "2025-07-20"), none)
     == :unresolved
 

@@ -18,7 +18,13 @@ pub data Location { x: Meters, y: Meters }
 // The first and last days on which a planting was in flower. Either may be missing.
 pub data Bloom { start: Date?, end: Date? } where is_in_order(start, end)
 
-pub fn Bloom.is_complete(self) -> Bool { @start is not none and @end is not none }
+// A run of days that includes both its ends.
+pub data Days { first: Date, last: Date }
+
+// The days on which the record shows the planting in flower. A lone start or end is one such day.
+pub fn Bloom.known_days(self) -> Days? {
+  Days { first: try (@start else @end), last: try (@end else @start) }
+}
 
 pub fn is_in_order(first: Date?, second: Date?) -> Bool {
   if first is some(earlier) and second is some(later) { earlier <= later } else { true }

@@ -4,7 +4,8 @@ import ./assessment { Assessment, Findings, Grade }
 import ./causes { Cause, Risk }
 import ./collection { Collection }
 import ./pedigree { LotId }
-import ./records { Location, Lot, Meters }
+import ./pollen
+import ./records { Days, Location, Lot, Meters }
 import ./trails
 
 // A lot's grade and its own causes, and for each parent that passes on a risk, the chain to the
@@ -111,15 +112,9 @@ fn explain_exposure(collection: Collection, lot: Lot, other: Lot) -> Text {
     other.location,
     collection.isolation_distance(lot),
   ) else panic("an exposure has both locations and a distance")
-  (some(start), some(end), some(other_start), some(other_end)) = (
-    lot.bloom.start,
-    lot.bloom.end,
-    other.bloom.start,
-    other.bloom.end,
-  ) else panic("an exposure has all four dates")
+  Days { first, last } =
+    pollen.shared_days(lot.bloom, other.bloom) else panic("an exposure has a shared day")
 
-  first = max(start, other_start)
-  last = min(end, other_end)
   days = if first == last { "on {first}" } else { "{first} to {last}" }
   "grew {gap_text(here, there)} m from {with_variety(other)}, "
     + "within {limit.text().without_trailing_zeros()} m; both bloomed {days}"
