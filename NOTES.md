@@ -1,16 +1,9 @@
 # Notes
 
 ## Open questions about the spec
-Where the spec leaves room, the tool takes the side that doesn't call doubtful seed clean.
-
-- **Is a planting at exactly the isolation distance "within" it?** Taken as yes. Blooms that share
-  only their first or last day overlap too.
-- **Does a lot with missing dates or location put its neighbors in doubt?** Taken as yes. A lot is
-  unknown if another variety's incomplete record can't rule out a cross. So one row with neither
-  dates nor a location keeps every other variety of its species from being clean.
-- **Does a flagged lot endanger nearby plantings of its own variety?** Taken as no, since the spec
-  only speaks of a different variety. Its pollen could carry the cross all the same.
-- **Is a lot with no parents trusted?** Taken as yes: it's judged by its own planting alone.
+- **Is a planting with no dates flagged beside one that bloomed from 0000-01-01 to 9999-12-31?** Any
+  dates that could be written would overlap (rule 7), but the records show no shared day (rule 8).
+  Taken as no: both are unknown.
 
 ## Rules that must always hold
 1. If another variety of my lot's species grew within the isolation distance and bloomed at the same
@@ -22,15 +15,25 @@ Where the spec leaves room, the tool takes the side that doesn't call doubtful s
 5. A lot that's listed as its own ancestor is reported as an error, and the other lots are still
    checked.
 6. No lot is flagged without a cause in its own planting or an ancestor's.
+7. If two plantings would be flagged whatever dates I filled their blanks with, they and their
+   descendants carry the flag now.
+8. No overlap is reported on a day that my records don't show both in flower.
 
 ## Other rules
+- A planting at exactly the isolation distance is within it, and one shared day is an overlap.
+- An incomplete record puts in doubt the varieties that it might have crossed with. So one row with
+  neither dates nor a location keeps every other variety of its species from being clean.
+- A flagged lot doesn't flag neighbors of its own variety.
+- A lot without parents is judged by its own planting.
 - A cell that can't be understood, a repeated lot or species, or a bloom that ends before it starts
   stops the run with no report. Each bad row of the first bad file is listed with its line, as far
   as the file is valid CSV.
 - Lengths have at most three decimals, and a distance can't be negative. A blank distance, or just
   one of `x_m` and `y_m`, counts as missing.
-- A missing end of a bloom could be any later day, even in another year, and a missing start any
-  earlier one.
+- A missing end of a bloom could be the day of its start or any later one, even in another year, and
+  a missing start the day of its end or any earlier one. An overlap that depends on which is a doubt.
+- A pair that's flagged by a lone date gets no "may have bloomed" line. The blank is still reported,
+  and inherited as a doubt.
 - A parent of another species counts as another variety. So does a variety that was renamed.
 - A lot's name can't have a semicolon. A parent that's listed twice counts once.
 - Dates aren't compared between a parent and its child.
