@@ -135,10 +135,8 @@ pub proof fn blanks_hide_no_sure_cross(lot: Lot, other: Lot, distance: Distance?
   spec late = Lot { ..lot, bloom: shortest(lot.bloom, latest_day) }
   spec other_early = Lot { ..other, bloom: shortest(other.bloom, earliest_day) }
   spec other_late = Lot { ..other, bloom: shortest(other.bloom, latest_day) }
-  prove fills_in(early.bloom, lot.bloom) and fills_in(other_late.bloom, other.bloom)
-  prove fills_in(late.bloom, lot.bloom) and fills_in(other_early.bloom, other.bloom)
-  prove was_exposed(early, other_late, distance)
-  prove was_exposed(late, other_early, distance)
+  prove was_exposed(early, other_late, distance)  // So this lot didn't finish first.
+  prove was_exposed(late, other_early, distance)  // Nor did the other.
 }
 
 // An exposure never rests on a guess: it's still there whatever the blanks turn out to hold.
