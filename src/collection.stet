@@ -1,6 +1,6 @@
 // All of a seed saver's records, with the lots linked to their parents.
 import ./pedigree { LotId, Pedigree }
-import ./records { Distance, Lot, Name }
+import ./records { Distance, Lot, Name, has_unique_names }
 
 pub type Collection {
   pub readonly lots: List<Lot>,
@@ -16,8 +16,8 @@ pub type Collection {
   // The pedigree has exactly the listed parents that are in the records.
   claim every id, lot in @lots { @pedigree.parents[id] == known_parents(lot, @ids) }
 
-// No two of the lots may have the same name.
 pub fn Collection.new(take lots: List<Lot>, take distances: Map<Text, Distance>) -> Collection {
+  proved require has_unique_names(lots)
   claim result.lots == old lots and result.distances == old distances
 
   ids = index_names(lots)
@@ -28,8 +28,8 @@ pub fn Collection.new(take lots: List<Lot>, take distances: Map<Text, Distance>)
 
 pub fn Collection.find(self, name: Name) -> LotId? {
   claim if result is some(id) { id < @lots.size and @lots[id].name.key == name.key }
-  claim if result is none {
-    every lot in @lots { lot.name.key != name.key }
+  claim every id, lot in @lots {
+    if lot.name.key == name.key { result == id }
   }
 
   @ids.get(name.key)
@@ -50,6 +50,14 @@ pub fn Collection.same_species(self, id: LotId) -> [LotId] {
   @by_species[@lots[id].species.key]
 }
 
+// The pedigree links a lot to just those lots whose names it lists as parents.
+pub proof fn parents_are_as_listed(collection: Collection, child: LotId, parent: LotId) {
+  require child < collection.lots.size, parent < collection.lots.size
+
+  claim collection.pedigree.parents[child].has(parent)
+    == any name in collection.lots[child].parents { name.key == collection.lots[parent].name.key }
+}
+
 fn known_parents(lot: Lot, ids: Map<Text, LotId>) -> List<LotId> {
   claim every name in lot.parents {
     if ids.get(name.key) is some(id) { result.has(id) }
@@ -63,6 +71,7 @@ fn known_parents(lot: Lot, ids: Map<Text, LotId>) -> List<LotId> {
 }
 
 fn index_names(lots: [Lot]) -> Map<Text, LotId> {
+  proved require has_unique_names(lots)
   claim is_name_index(result, lots)
 
   var ids = Map<Text, LotId>()
@@ -86,7 +95,7 @@ fn index_species(lots: [Lot]) -> Map<Text, List<LotId>> {
 
 spec fn is_name_index(ids: Map<Text, LotId>, lots: [Lot]) -> Bool {
   (every key, id in ids { id < lots.size and lots[id].name.key == key })
-    and every lot in lots { ids.has(lot.name.key) }
+    and every id, lot in lots { ids.get(lot.name.key) == id }
 }
 
 spec fn is_species_index(groups: Map<Text, List<LotId>>, lots: [Lot]) -> Bool {

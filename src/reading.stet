@@ -2,7 +2,7 @@
 // understood is always a mistake.
 import time { Date }
 import unicode
-import ./records { Bloom, Distance, Location, Lot, Meters, Name }
+import ./records { Bloom, Distance, Location, Lot, Meters, Name, has_unique_names }
 import ./sheet { BadRow, Row }
 
 // Returns each isolation distance under its species' key.
@@ -20,9 +20,13 @@ pub fn read_distances(text: Str) -> Map<Text, Distance> {
 }
 
 pub fn read_lots(text: Str) -> List<Lot> {
+  claim if succeeds { has_unique_names(result) }
+
   columns = ["lot", "parents", "species", "variety", "x_m", "y_m", "bloom_start", "bloom_end"]
   var lots = List<Lot>(), lines = Map<Text, Int>()
   sheet.each_row(text, columns, row => {
+    invariant has_unique_names(lots) and every lot in lots { lines.has(lot.name.key) }
+
     name = Name(row.required("lot"))
     if name.text.has(';') {
       fail BadRow { message: "a lot's name can't have a semicolon" }

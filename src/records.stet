@@ -39,3 +39,9 @@ pub data Lot {
   location: Location?,
   bloom: Bloom,
 }
+
+pub spec fn has_unique_names(lots: [Lot]) -> Bool {
+  every id, lot in lots {
+    every earlier in 0..id { lots[earlier].name.key != lot.name.key }
+  }
+}
