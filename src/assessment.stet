@@ -109,6 +109,22 @@ pub proof fn risk_reaches_descendants(assessment: Assessment, line: [LotId], ris
   if line.size > 1 { risk_reaches_descendants(assessment, line[1..], risk) }
 }
 
+// The spec's own rule, from the records to the grade: if a lot or any of its ancestors bloomed with
+// another variety, within the distance that's listed for its species, the lot is flagged.
+pub proof fn crossed_seed_is_flagged(assessment: Assessment, line: [LotId], other: Lot) {
+  require is_lineage(assessment.collection, line), assessment.collection.lots.has(other)
+
+  spec ancestor = assessment.collection.lots[line[line.size - 1]]
+  spec distance = assessment.collection.distances.get(ancestor.species.key)
+
+  require pollen.was_exposed(ancestor, other, distance)
+
+  claim assessment.carries(line[0], :flag)
+  claim assessment.grade(line[0]) is :flagged | :error
+
+  risk_reaches_descendants(assessment, line, :flag)
+}
+
 // Seed that's called clean was never put at risk, as far back as the records go: each ancestor's
 // record is complete, and shows that it was isolated from every other planting.
 pub proof fn clean_seed_is_safe(assessment: Assessment, line: [LotId], other: Lot) {
@@ -118,7 +134,11 @@ pub proof fn clean_seed_is_safe(assessment: Assessment, line: [LotId], other: Lo
   spec ancestor = assessment.collection.lots[line[line.size - 1]]
   claim ancestor.location is not none
   claim ancestor.bloom.start is not none and ancestor.bloom.end is not none
-  claim pollen.was_isolated(ancestor, other, assessment.collection.isolation_distance(ancestor))
+  claim pollen.was_isolated(
+    ancestor,
+    other,
+    assessment.collection.distances.get(ancestor.species.key),
+  )
 
   if has_cause(assessment.collection, line[line.size - 1], :flag) {
     risk_reaches_descendants(assessment, line, :flag)

@@ -105,12 +105,12 @@ pub spec fn is_doubtful(collection: Collection, id: LotId) -> Bool {
     or lot.location is none
     or lot.bloom.start is none
     or lot.bloom.end is none
-    or collection.isolation_distance(lot) is none
+    or not collection.distances.has(lot.species.key)
     or (any name in lot.parents { collection.find(name) is none })
     or any other in 0..collection.lots.size { has_exposure(collection, id, other, :unresolved) }
 }
 
 spec fn has_exposure(collection: Collection, id: LotId, other: Int, wanted: Exposure) -> Bool {
   lot = collection.lots[id]
-  pollen.exposure(lot, collection.lots[other], collection.isolation_distance(lot)) == wanted
+  pollen.exposure(lot, collection.lots[other], collection.distances.get(lot.species.key)) == wanted
 }

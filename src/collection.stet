@@ -5,7 +5,7 @@ import ./records { Distance, Lot, Name, has_unique_names }
 pub type Collection {
   pub readonly lots: List<Lot>,
   pub readonly pedigree: Pedigree,
-  distances: Map<Text, Distance>,
+  pub readonly distances: Map<Text, Distance>,  // by the species' key
   ids: Map<Text, LotId>,
   by_species: Map<Text, List<LotId>>,
 }
@@ -36,6 +36,12 @@ pub fn Collection.find(self, name: Name) -> LotId? {
 }
 
 pub fn Collection.isolation_distance(self, lot: Lot) -> Distance? {
+  claim every species, distance in @distances {
+    if species == lot.species.key { result == distance }
+  }
+
+  claim (result is none) == not @distances.has(lot.species.key)
+
   @distances.get(lot.species.key)
 }
 

@@ -23,6 +23,29 @@ test "distances are read as a spreadsheet saves them" {
   expect distances["zea mays"] == 1600 and distances["pea"] == 0.5
 }
 
+// Each species as it's typed, and the key that it has to be filed under.
+const spellings: List<(Text, Text)> = [
+  ("Zea Mays", "zea mays"),
+  (" pea", "pea"),
+  ("PEAR", "pear"),
+  ("Ma\u{302}che", "mâche"),
+]
+
+test "each species gets the distance on its own row" (lengths: [u32?; 4], is_reversed: Bool) {
+  var rows = List.filled_by(4, at => {
+    cell = lengths[at].map(mm => "{mm / 1000}.{Int(mm % 1000).zero_pad(3)}") else ""
+    "{cell},{spellings[at].0}\n"
+  })
+
+  if is_reversed { rows.reverse() }
+
+  distances = read_distances("distance_m,species\n" + rows.join(""))
+  expect distances.size == lengths.count(length => length is not none)
+  for at, (_, key) in spellings {
+    expect distances.get(key).map(distance => distance.units) == lengths[at].map(mm => Int(mm))
+  }
+}
+
 test "a blank distance is left out" {
   expect read_distances("species,distance_m\npea,\n").is_empty()
 }
