@@ -2,6 +2,7 @@
 // every lot. Flags and doubts travel separately, so that neither can hide the other.
 import ./causes { Cause, Risk, has_cause }
 import ./collection { Collection }
+import ./lineage { is_in_loop, is_lineage, is_loop }
 import ./pedigree { LotId }
 import ./pollen
 import ./records { Lot }
@@ -38,7 +39,8 @@ fn spread(collection: Collection, risk: Risk) -> Spread {
   })
 
   is_source = findings.map(own => own.count > 0)
-  Spread { findings, trails: trails.search(collection.pedigree.children(), is_source) }
+  children = pedigree.children(collection.pedigree.parents)
+  Spread { findings, trails: trails.search(children, is_source) }
 }
 
 fn Assessment.spread_of(self, risk: Risk) -> read Spread {
@@ -63,7 +65,7 @@ pub fn Assessment.carries(self, id: LotId, risk: Risk) -> Bool {
 // Returns a shortest line of ancestors from the lot to one that has a cause for the risk.
 pub fn Assessment.chain(self, id: LotId, risk: Risk) -> List<LotId> {
   require id < @collection.lots.size and @carries(id, risk)
-  claim is_lineage(@collection, result) and result[0] == id
+  claim is_lineage(@collection.pedigree.parents, result) and result[0] == id
   claim has_cause(@collection, result[result.size - 1], risk)
 
   @spread_of(risk).trails.way_back(id)
@@ -71,18 +73,11 @@ pub fn Assessment.chain(self, id: LotId, risk: Risk) -> List<LotId> {
 
 pub fn Assessment.grade(self, id: LotId) -> Grade {
   require id < @collection.lots.size
-  claim (result is :error) == @collection.pedigree.is_own_ancestor(id)
+  claim (result is :error) == is_in_loop(@collection.pedigree.parents, id)
   claim (result is :flagged) == (@carries(id, :flag) and result is not :error)
 
   if @collection.pedigree.is_own_ancestor(id) { return :error }
   if @carries(id, :flag) { :flagged } else if @carries(id, :doubt) { :unknown } else { :clean }
-}
-
-// Each lot in `line` is a parent of the one before it.
-pub spec fn is_lineage(collection: Collection, line: [LotId]) -> Bool {
-  line.size > 0
-    and (every id in line { id < collection.lots.size })
-    and every at in 1..line.size { collection.pedigree.parents[line[at - 1]].has(line[at]) }
 }
 
 spec fn is_spread_of(spread: Spread, collection: Collection, risk: Risk) -> Bool {
@@ -101,7 +96,7 @@ spec fn is_spread_of(spread: Spread, collection: Collection, risk: Risk) -> Bool
 
 // A risk reaches every descendant, however many generations down.
 pub proof fn risk_reaches_descendants(assessment: Assessment, line: [LotId], risk: Risk) {
-  require is_lineage(assessment.collection, line)
+  require is_lineage(assessment.collection.pedigree.parents, line)
   require has_cause(assessment.collection, line[line.size - 1], risk)
 
   claim assessment.carries(line[0], risk)
@@ -112,7 +107,8 @@ pub proof fn risk_reaches_descendants(assessment: Assessment, line: [LotId], ris
 // The spec's own rule, from the records to the grade: if a lot or any of its ancestors bloomed with
 // another variety, within the distance that's listed for its species, the lot is flagged.
 pub proof fn crossed_seed_is_flagged(assessment: Assessment, line: [LotId], other: Lot) {
-  require is_lineage(assessment.collection, line), assessment.collection.lots.has(other)
+  require is_lineage(assessment.collection.pedigree.parents, line),
+    assessment.collection.lots.has(other)
 
   spec ancestor = assessment.collection.lots[line[line.size - 1]]
   spec distance = assessment.collection.distances.get(ancestor.species.key)
@@ -128,7 +124,8 @@ pub proof fn crossed_seed_is_flagged(assessment: Assessment, line: [LotId], othe
 // Seed that's called clean was never put at risk, as far back as the records go: each ancestor's
 // record is complete, and shows that it was isolated from every other planting.
 pub proof fn clean_seed_is_safe(assessment: Assessment, line: [LotId], other: Lot) {
-  require is_lineage(assessment.collection, line), assessment.collection.lots.has(other)
+  require is_lineage(assessment.collection.pedigree.parents, line),
+    assessment.collection.lots.has(other)
   require assessment.grade(line[0]) is :clean
 
   spec ancestor = assessment.collection.lots[line[line.size - 1]]
@@ -147,4 +144,13 @@ pub proof fn clean_seed_is_safe(assessment: Assessment, line: [LotId], other: Lo
   if has_cause(assessment.collection, line[line.size - 1], :doubt) {
     risk_reaches_descendants(assessment, line, :doubt)
   }
+}
+
+// A lot that's listed as its own ancestor is an error, however long the loop is.
+pub proof fn looped_seed_is_an_error(assessment: Assessment, line: [LotId], id: LotId) {
+  require is_loop(assessment.collection.pedigree.parents, line, id)
+
+  claim assessment.grade(id) is :error
+
+  lineage.line_shows_descent(assessment.collection.pedigree.parents, line[1..])
 }

@@ -1,5 +1,6 @@
 // Finds what's wrong with a lot's own planting and record. What it inherits isn't looked at here.
 import ./collection { Collection }
+import ./lineage { is_in_loop }
 import ./pedigree { LotId }
 import ./pollen { Exposure }
 import ./records { Lot }
@@ -101,7 +102,7 @@ pub spec fn is_suspect(collection: Collection, id: LotId) -> Bool {
 
 pub spec fn is_doubtful(collection: Collection, id: LotId) -> Bool {
   lot = collection.lots[id]
-  collection.pedigree.is_own_ancestor(id)
+  is_in_loop(collection.pedigree.parents, id)
     or lot.location is none
     or lot.bloom.start is none
     or lot.bloom.end is none
