@@ -2,7 +2,7 @@
 // every lot. Flags and doubts travel separately, so that neither can hide the other.
 import ./causes { Cause, Risk, has_cause }
 import ./collection { Collection }
-import ./lineage { is_in_loop, is_lineage, is_loop }
+import ./lineage { comes_from, is_in_loop, is_lineage, is_loop }
 import ./pedigree { LotId }
 import ./pollen
 import ./records { Lot }
@@ -54,11 +54,11 @@ pub fn Assessment.findings(self, id: LotId, risk: Risk) -> read Findings {
   @spread_of(risk).findings[id]
 }
 
-// Whether the lot or any of its ancestors has a cause for this risk.
 pub fn Assessment.carries(self, id: LotId, risk: Risk) -> Bool {
   require id < @collection.lots.size
-  claim if has_cause(@collection, id, risk) { result }
+  claim result == has_source(@collection, id, risk)
 
+  proof trails_reach_just_descendants(self, id, risk)
   @spread_of(risk).trails.reaches(id)
 }
 
@@ -74,10 +74,20 @@ pub fn Assessment.chain(self, id: LotId, risk: Risk) -> List<LotId> {
 pub fn Assessment.grade(self, id: LotId) -> Grade {
   require id < @collection.lots.size
   claim (result is :error) == is_in_loop(@collection.pedigree.parents, id)
-  claim (result is :flagged) == (@carries(id, :flag) and result is not :error)
+  claim (result is :flagged) == (has_source(@collection, id, :flag) and result is not :error)
+  claim (result is :clean)
+    == not (has_source(@collection, id, :flag) or has_source(@collection, id, :doubt))
 
+  proof lineage.line_shows_descent(@collection.pedigree.parents, [id])
   if @collection.pedigree.is_own_ancestor(id) { return :error }
   if @carries(id, :flag) { :flagged } else if @carries(id, :doubt) { :unknown } else { :clean }
+}
+
+// Whether the lot or any of its ancestors has a cause for this risk.
+pub spec fn has_source(collection: Collection, id: LotId, risk: Risk) -> Bool {
+  any source in 0..collection.lots.size {
+    comes_from(collection.pedigree.parents, id, source) and has_cause(collection, source, risk)
+  }
 }
 
 spec fn is_spread_of(spread: Spread, collection: Collection, risk: Risk) -> Bool {
@@ -94,6 +104,48 @@ spec fn is_spread_of(spread: Spread, collection: Collection, risk: Risk) -> Bool
     }
 }
 
+proof fn trails_reach_just_descendants(assessment: Assessment, id: LotId, risk: Risk) {
+  require id < assessment.collection.lots.size
+
+  spec trails = assessment.spread_of(risk).trails
+  spec parents = assessment.collection.pedigree.parents
+  claim trails.reaches(id) == has_source(assessment.collection, id, risk)
+
+  if trails.reaches(id) {
+    trail_leads_to_source(assessment.spread_of(risk), assessment.collection, risk, id)
+  } else {
+    spec ranks = trails.steps.map(slot => if slot is none { 0 } else { 1 })
+    prove lineage.never_rises(parents, ranks)
+    prove every source in 0..parents.size {
+      if comes_from(parents, id, source) { not has_cause(assessment.collection, source, risk) }
+    } by {
+      lineage.rank_never_rises(parents, ranks, id, source)
+    }
+  }
+}
+
+proof fn trail_leads_to_source(spread: Spread, collection: Collection, risk: Risk, id: LotId) {
+  require is_spread_of(spread, collection, risk),
+    id < collection.lots.size,
+    spread.trails.reaches(id)
+  decreases spread.trails.steps[id]?.depth else 0
+
+  claim has_source(collection, id, risk)
+
+  spec parents = collection.pedigree.parents
+  if spread.trails.steps[id]?.previous is some(parent) {
+    trail_leads_to_source(spread, collection, risk, parent)
+    lineage.line_shows_descent(parents, [id, parent])
+    prove every source in 0..parents.size {
+      if comes_from(parents, parent, source) { comes_from(parents, id, source) }
+    } by {
+      lineage.descent_is_transitive(parents, id, parent, source)
+    }
+  } else {
+    lineage.line_shows_descent(parents, [id])
+  }
+}
+
 // A risk reaches every descendant, however many generations down.
 pub proof fn risk_reaches_descendants(assessment: Assessment, line: [LotId], risk: Risk) {
   require is_lineage(assessment.collection.pedigree.parents, line)
@@ -101,7 +153,7 @@ pub proof fn risk_reaches_descendants(assessment: Assessment, line: [LotId], ris
 
   claim assessment.carries(line[0], risk)
 
-  if line.size > 1 { risk_reaches_descendants(assessment, line[1..], risk) }
+  lineage.line_shows_descent(assessment.collection.pedigree.parents, line)
 }
 
 // The spec's own rule, from the records to the grade: if a lot or any of its ancestors bloomed with
@@ -121,29 +173,62 @@ pub proof fn crossed_seed_is_flagged(assessment: Assessment, line: [LotId], othe
   risk_reaches_descendants(assessment, line, :flag)
 }
 
-// Seed that's called clean was never put at risk, as far back as the records go: each ancestor's
-// record is complete, and shows that it was isolated from every other planting.
-pub proof fn clean_seed_is_safe(assessment: Assessment, line: [LotId], other: Lot) {
-  require is_lineage(assessment.collection.pedigree.parents, line),
-    assessment.collection.lots.has(other)
+// Seed that's called clean was never put at risk, as far back as the records go.
+pub proof fn clean_seed_is_safe(assessment: Assessment, line: [LotId]) {
+  require is_lineage(assessment.collection.pedigree.parents, line)
   require assessment.grade(line[0]) is :clean
 
-  spec ancestor = assessment.collection.lots[line[line.size - 1]]
-  claim ancestor.location is not none
-  claim ancestor.bloom.start is not none and ancestor.bloom.end is not none
-  claim pollen.was_isolated(
-    ancestor,
-    other,
-    assessment.collection.distances.get(ancestor.species.key),
-  )
+  claim is_well_kept(assessment.collection, line[line.size - 1])
 
-  if has_cause(assessment.collection, line[line.size - 1], :flag) {
-    risk_reaches_descendants(assessment, line, :flag)
+  lineage.line_shows_descent(assessment.collection.pedigree.parents, line)
+  well_kept_means_no_cause(assessment.collection, line[line.size - 1])
+}
+
+// Good seed is never put in doubt: a lot is clean if it and all its ancestors were well kept.
+pub proof fn safe_seed_is_clean(assessment: Assessment, id: LotId) {
+  require id < assessment.collection.lots.size
+  require every source in 0..assessment.collection.lots.size {
+    if comes_from(assessment.collection.pedigree.parents, id, source) {
+      is_well_kept(assessment.collection, source)
+    }
   }
 
-  if has_cause(assessment.collection, line[line.size - 1], :doubt) {
-    risk_reaches_descendants(assessment, line, :doubt)
+  claim assessment.grade(id) is :clean
+
+  prove every source in 0..assessment.collection.lots.size {
+    is_well_kept(assessment.collection, source)
+      == not (has_cause(assessment.collection, source, :flag)
+        or has_cause(assessment.collection, source, :doubt))
+  } by {
+    well_kept_means_no_cause(assessment.collection, source)
   }
+}
+
+proof fn well_kept_means_no_cause(collection: Collection, id: LotId) {
+  require id < collection.lots.size
+
+  claim is_well_kept(collection, id)
+    == not (has_cause(collection, id, :flag) or has_cause(collection, id, :doubt))
+}
+
+// The lot's record is complete, it was sown only from listed lots of its own variety, it isn't its
+// own ancestor, and the records show that it was isolated from every other planting.
+spec fn is_well_kept(collection: Collection, id: LotId) -> Bool {
+  lot = collection.lots[id]
+  distance = collection.distances.get(lot.species.key)
+  lot.location is not none
+    and lot.bloom.start is not none
+    and lot.bloom.end is not none
+    and distance is not none
+    and (every name in lot.parents {
+      any parent in collection.lots {
+        parent.name.key == name.key
+          and parent.species.key == lot.species.key
+          and parent.variety.key == lot.variety.key
+      }
+    })
+    and not is_in_loop(collection.pedigree.parents, id)
+    and every other in collection.lots { pollen.was_isolated(lot, other, distance) }
 }
 
 // A lot that's listed as its own ancestor is an error, however long the loop is.

@@ -66,7 +66,8 @@ fn print_all(assessment: Assessment) -> u8 {
 
 fn exit_code(grades: [Grade]) -> u8 {
   claim (result == 0) == every grade in grades { grade is :clean }
-  claim if grades.has(:error) { result == exit_bad_records }
+  claim (result == 2) == grades.has(:error)
+  claim result <= 2
 
   if grades.has(:error) { return exit_bad_records }
   if grades.all(grade => grade is :clean) { 0 } else { exit_not_clean }
