@@ -1,6 +1,6 @@
 // Carries each risk from the lots that have a cause for it to all their descendants, and grades
 // every lot. Flags and doubts travel separately, so that neither can hide the other.
-import ./causes { Cause, Risk, has_cause }
+import ./causes { Cause, Risk, has_cause, is_cause }
 import ./collection { Collection }
 import ./lineage { comes_from, is_in_loop, is_lineage, is_loop }
 import ./pedigree { LotId }
@@ -33,14 +33,18 @@ pub fn assess(take collection: Collection) -> Assessment {
 fn spread(collection: Collection, risk: Risk) -> Spread {
   claim is_spread_of(result, collection, risk)
 
-  findings = List.filled_by(collection.lots.size, id => {
-    all = causes.find(collection, id, risk)
-    Findings { first: copy all.first_items(causes_kept), count: all.size }
-  })
-
+  findings = List.filled_by(collection.lots.size, id => first_findings(collection, id, risk))
   is_source = findings.map(own => own.count > 0)
   children = pedigree.children(collection.pedigree.parents)
   Spread { findings, trails: trails.search(children, is_source) }
+}
+
+fn first_findings(collection: Collection, id: LotId, risk: Risk) -> Findings {
+  require id < collection.lots.size
+  claim are_findings_of(result, collection, id, risk)
+
+  all = causes.find(collection, id, risk)
+  Findings { first: copy all.first_items(causes_kept), count: all.size }
 }
 
 fn Assessment.spread_of(self, risk: Risk) -> read Spread {
@@ -51,6 +55,9 @@ fn Assessment.spread_of(self, risk: Risk) -> read Spread {
 }
 
 pub fn Assessment.findings(self, id: LotId, risk: Risk) -> read Findings {
+  require id < @collection.lots.size
+  claim are_findings_of(result, @collection, id, risk)
+
   @spread_of(risk).findings[id]
 }
 
@@ -90,10 +97,33 @@ pub spec fn has_source(collection: Collection, id: LotId, risk: Risk) -> Bool {
   }
 }
 
+// The causes are the lot's own, at least one is given if it has any, and none is left out unless
+// the count says so.
+pub spec fn are_findings_of(
+  findings: Findings,
+  collection: Collection,
+  id: LotId,
+  risk: Risk,
+) -> Bool {
+  opaque
+
+  id < collection.lots.size
+    and (findings.count > 0) == has_cause(collection, id, risk)
+    and (findings.first.size > 0) == (findings.count > 0)
+    and findings.first.size <= findings.count
+    and (every cause in findings.first { is_cause(collection, id, risk, cause) })
+    and if findings.first.size == findings.count {
+      every cause: Cause {
+        if is_cause(collection, id, risk, cause) { findings.first.has(cause) }
+      }
+    }
+}
+
 spec fn is_spread_of(spread: Spread, collection: Collection, risk: Risk) -> Bool {
   steps = spread.trails.steps
   steps.size == collection.lots.size
     and spread.findings.size == steps.size
+    and (every id, own in spread.findings { are_findings_of(own, collection, id, risk) })
     and every id, slot in steps {
       parents = collection.pedigree.parents[id]
       has_cause(collection, id, risk) == (slot is some(step) and step.previous is none)

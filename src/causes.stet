@@ -24,6 +24,10 @@ pub type Cause =
 pub fn find(collection: Collection, id: LotId, risk: Risk) -> List<Cause> {
   require id < collection.lots.size
   claim result.is_empty() == not has_cause(collection, id, risk)
+  claim every cause in result { is_cause(collection, id, risk, cause) }
+  claim every cause: Cause {
+    if is_cause(collection, id, risk, cause) { result.has(cause) }
+  }
 
   match risk {
     :flag => flag_causes(collection, id)
@@ -34,6 +38,10 @@ pub fn find(collection: Collection, id: LotId, risk: Risk) -> List<Cause> {
 fn flag_causes(collection: Collection, id: LotId) -> List<Cause> {
   require id < collection.lots.size
   claim result.is_empty() == not is_suspect(collection, id)
+  claim every cause in result { is_cause(collection, id, :flag, cause) }
+  claim every cause: Cause {
+    if is_cause(collection, id, :flag, cause) { result.has(cause) }
+  }
 
   lot = collection.lots[id]
   strangers = collection.pedigree.parents[id].filter(
@@ -46,6 +54,10 @@ fn flag_causes(collection: Collection, id: LotId) -> List<Cause> {
 fn doubt_causes(collection: Collection, id: LotId) -> List<Cause> {
   require id < collection.lots.size
   claim result.is_empty() == not is_doubtful(collection, id)
+  claim every cause in result { is_cause(collection, id, :doubt, cause) }
+  claim every cause: Cause {
+    if is_cause(collection, id, :doubt, cause) { result.has(cause) }
+  }
 
   lot = collection.lots[id]
   var causes = List<Cause>()
@@ -83,6 +95,30 @@ fn neighbors(collection: Collection, id: LotId, wanted: Exposure) -> List<LotId>
 }
 
 // ## What counts as a cause
+
+// Whether the records bear out this reason for the risk, including the lot that it names.
+pub spec fn is_cause(collection: Collection, id: LotId, risk: Risk, cause: Cause) -> Bool {
+  lots = collection.lots
+  lot = lots[id]
+  distance = collection.distances.get(lot.species.key)
+  (risk is :flag) == (cause is :exposed_to(_) | :parent_of_other_variety(_)) and match cause {
+    :exposed_to(other) => other < lots.size and pollen.was_exposed(lot, lots[other], distance)
+    :parent_of_other_variety(parent) => collection.pedigree.parents[id].has(parent)
+      and (lots[parent].species.key != lot.species.key
+        or lots[parent].variety.key != lot.variety.key)
+    :own_ancestor => is_in_loop(collection.pedigree.parents, id)
+    :no_location => lot.location is none
+    :no_bloom_start => lot.bloom.start is none
+    :no_bloom_end => lot.bloom.end is none
+    :no_isolation_distance => distance is none
+    :unlisted_parent(text) => any name in lot.parents {
+      name.text == text and every other in lots { other.name.key != name.key }
+    }
+    :maybe_exposed_to(other) => other < lots.size
+      and not pollen.was_exposed(lot, lots[other], distance)
+      and not pollen.was_isolated(lot, lots[other], distance)
+  }
+}
 
 pub spec fn has_cause(collection: Collection, id: LotId, risk: Risk) -> Bool {
   match risk {
