@@ -176,6 +176,20 @@ proof fn trail_leads_to_source(spread: Spread, collection: Collection, risk: Ris
   }
 }
 
+pub proof fn risk_comes_through_a_parent(assessment: Assessment, id: LotId, risk: Risk) {
+  require id < assessment.collection.lots.size
+
+  spec collection = assessment.collection
+  claim if has_source(collection, id, risk) and not has_cause(collection, id, risk) {
+    any parent in collection.pedigree.parents[id] { has_source(collection, parent, risk) }
+  }
+
+  trails_reach_just_descendants(assessment, id, risk)
+  if assessment.spread_of(risk).trails.steps[id]?.previous is some(parent) {
+    trails_reach_just_descendants(assessment, parent, risk)
+  }
+}
+
 // A risk reaches every descendant, however many generations down.
 pub proof fn risk_reaches_descendants(assessment: Assessment, line: [LotId], risk: Risk) {
   require is_lineage(assessment.collection.pedigree.parents, line)

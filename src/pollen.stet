@@ -96,6 +96,13 @@ spec fn squared_gap(a: Location, b: Location) -> Int {
   east * east + north * north
 }
 
+pub proof fn sides_are_within_reach(a: Location, b: Location, limit: Distance) {
+  require squared_gap(a, b) <= limit.units * limit.units
+
+  claim -limit.units <= a.x.units - b.x.units <= limit.units
+  claim -limit.units <= a.y.units - b.y.units <= limit.units
+}
+
 // Pollen goes both ways, so a cross is never blamed on just one of two lots.
 pub proof fn exposure_is_mutual(a: Lot, b: Lot, distance: Distance?) {
   claim exposure(a, b, distance) == exposure(b, a, distance)

@@ -1,29 +1,29 @@
 // Puts an assessment into words.
 import printf
-import ./assessment { Assessment, Findings, Grade }
-import ./causes { Cause, Risk }
+import ./assessment { Assessment, Findings, Grade, are_findings_of }
+import ./causes { Cause, Risk, is_cause }
+import ./chains { Ancestry, is_chain }
 import ./collection { Collection }
+import ./lineage { is_lineage }
 import ./pedigree { LotId }
 import ./pollen
 import ./records { Days, Location, Lot, Meters }
-import ./trails
 
 // A lot's grade and its own causes, and for each parent that passes on a risk, the chain to the
 // nearest planting that the risk comes from.
 pub fn entry(assessment: Assessment, id: LotId) -> Text {
+  require id < assessment.collection.lots.size
+
   collection = assessment.collection
   var text = heading(assessment, id)
   for risk in Risk.all {
-    text.add(findings_lines(collection, id, assessment.findings(id, risk), "  "))
+    text.add(findings_lines(collection, id, risk, assessment.findings(id, risk), "  "))
 
     // Every lot in a loop inherits the loop's doubt, which would only repeat the error.
     if risk is :doubt and collection.pedigree.is_own_ancestor(id) { continue }
-    for parent in collection.pedigree.parents[id] {
-      if not assessment.carries(parent, risk) { continue }
-      chain = [id] + assessment.chain(parent, risk)
-      if chain[1..].has(id) { continue }  // It's the lot's own risk, come back around a loop.
+    for chain in chains.through_parents(assessment, id, risk) {
       source = chain[chain.size - 1]
-      text.add(inherited_lines(collection, chain, risk, assessment.findings(source, risk)))
+      text.add(inherited_lines(collection, id, chain, risk, assessment.findings(source, risk)))
     }
   }
 
@@ -33,21 +33,21 @@ pub fn entry(assessment: Assessment, id: LotId) -> Text {
 // Like `entry`, but leaves nothing out: it has every ancestor that a risk comes from, nearest
 // first, with all of its causes. That can be long, so it's passed to `add` in pieces.
 pub fn history<E>(assessment: Assessment, id: LotId, add: fn(Str) fails E) {
+  require id < assessment.collection.lots.size
+
   collection = assessment.collection
-  is_this_lot = List.filled_by(collection.lots.size, other => other == id)
-  ancestry = trails.search(collection.pedigree.parents, is_this_lot)
+  ancestry = Ancestry(collection.pedigree, id)
   ancestors = ancestry.nearest_first()
 
   add(heading(assessment, id))
   for risk in Risk.all {
     for source in ancestors {
       if assessment.findings(source, risk).count == 0 { continue }
-      all = causes.find(collection, source, risk)
-      findings = Findings { first: all, count: all.size }
+      findings = all_findings(collection, source, risk)
       if source == id {
-        add(findings_lines(collection, id, findings, "  "))
+        add(findings_lines(collection, id, risk, findings, "  "))
       } else {
-        add(inherited_lines(collection, ancestry.way_back(source).reversed(), risk, findings))
+        add(inherited_lines(collection, id, ancestry.line_to(source), risk, findings))
       }
     }
   }
@@ -64,13 +64,38 @@ fn heading(assessment: Assessment, id: LotId) -> Text {
   line("{assessment.grade(id).name.upper_ascii().pad_end(7)}  {lot.name.text}  {kind(lot)}")
 }
 
-// `findings` are those of the last lot in the chain.
-fn inherited_lines(collection: Collection, chain: [LotId], risk: Risk, findings: Findings) -> Text {
-  line("  inherits a {risk.name}: {chain_text(collection, chain)}")
-    + findings_lines(collection, chain[chain.size - 1], findings, "    ")
+fn all_findings(collection: Collection, id: LotId, risk: Risk) -> Findings {
+  require id < collection.lots.size
+  claim are_findings_of(result, collection, id, risk) and result.first.size == result.count
+
+  all = causes.find(collection, id, risk)
+  Findings { first: all, count: all.size }
 }
 
-fn findings_lines(collection: Collection, id: LotId, findings: Findings, indent: Str) -> Text {
+// The `proved require`s from here on hold every caller to showing only what's true.
+fn inherited_lines(
+  collection: Collection,
+  id: LotId,
+  chain: [LotId],
+  risk: Risk,
+  findings: Findings,
+) -> Text {
+  proved require is_chain(collection, chain, id, risk)
+  proved require are_findings_of(findings, collection, chain[chain.size - 1], risk)
+
+  line("  inherits a {risk.name}: {chain_text(collection, chain)}")
+    + findings_lines(collection, chain[chain.size - 1], risk, findings, "    ")
+}
+
+fn findings_lines(
+  collection: Collection,
+  id: LotId,
+  risk: Risk,
+  findings: Findings,
+  indent: Str,
+) -> Text {
+  proved require are_findings_of(findings, collection, id, risk)
+
   name = collection.lots[id].name.text
   var text = ""
   for cause in findings.first {
@@ -87,6 +112,9 @@ fn findings_lines(collection: Collection, id: LotId, findings: Findings, indent:
 
 // The rest of a sentence that begins with the lot's name.
 fn explain(collection: Collection, id: LotId, cause: Cause) -> Text {
+  proved require id < collection.lots.size
+  proved require is_cause(collection, id, :flag, cause) or is_cause(collection, id, :doubt, cause)
+
   lot = collection.lots[id]
   match cause {
     :exposed_to(other) => explain_exposure(collection, lot, collection.lots[other])
@@ -107,6 +135,9 @@ fn explain(collection: Collection, id: LotId, cause: Cause) -> Text {
 }
 
 fn explain_exposure(collection: Collection, lot: Lot, other: Lot) -> Text {
+  proved require pollen.was_exposed(lot, other, collection.distances.get(lot.species.key))
+  claim never panics
+
   (some(here), some(there), some(limit)) = (
     lot.location,
     other.location,
@@ -115,6 +146,7 @@ fn explain_exposure(collection: Collection, lot: Lot, other: Lot) -> Text {
   Days { first, last } =
     pollen.shared_days(lot.bloom, other.bloom) else panic("an exposure has a shared day")
 
+  proof pollen.sides_are_within_reach(here, there, limit)  // So gap_text can't overflow.
   days = if first == last { "on {first}" } else { "{first} to {last}" }
   "grew {gap_text(here, there)} m from {with_variety(other)}, "
     + "within {limit.text().without_trailing_zeros()} m; both bloomed {days}"
@@ -127,6 +159,8 @@ fn gap_text(a: Location, b: Location) -> Text {
 }
 
 fn chain_text(collection: Collection, chain: [LotId]) -> Text {
+  proved require is_lineage(collection.pedigree.parents, chain)
+
   chain.map(id => collection.lots[id].name.text[..]).join(" <- ")
 }
 

@@ -66,8 +66,21 @@ pub fn Trails.reaches(self, id: LotId) -> Bool { @steps[id] is not none }
 
 // Returns the lots that were reached, beginning with the starts.
 pub fn Trails.nearest_first(self) -> List<LotId> {
+  claim every id in result { id < @steps.size and @steps[id] is not none }
+  claim every id, slot in @steps {
+    if slot is not none { result.has(id) }
+  }
+
   var reached = List<(Int, LotId)>()
   for id, slot in @steps {
+    invariant every (_, earlier) in reached {
+      earlier < @steps.size and @steps[earlier] is not none
+    }
+
+    invariant every earlier in 0..id {
+      if @steps[earlier] is some(step) { reached.has((step.depth, earlier)) }
+    }
+
     if slot is some(step) { reached.push((step.depth, id)) }
   }
 
