@@ -1,0 +1,131 @@
+// Generated records, and the CSV files that a user would write for them. The values are few, so
+// that plots, blooms and names often coincide, but they're written in many ways.
+import ./examples { lots_file }
+
+// Three ways to write each name: they differ in case, or in whether an accent is a character of its
+// own. Names that differ by an accent are different names.
+pub type Spelling = Int where 0 <= it <= 2
+
+const lot_names: List<List<Text>> = [
+  ["L0", "l0", "L0"],
+  ["Épi", "éPI", "E\u{301}pi"],
+  ["Epi", "EPI", "epi"],
+  ["Боб 3", "БОБ 3", "боб 3"],
+  ["Jar, \"old\"", "JAR, \"OLD\"", "jar, \"old\""],
+  ["Ñ-5", "ñ-5", "n\u{303}-5"],
+  ["豆 a", "豆 A", "豆 a"],
+  ["L07", "l07", "L07"],
+]
+
+const species_names: List<List<Text>> = [
+  ["bean", "BEAN", "Bean"],
+  ["Mâche", "MÂCHE", "ma\u{302}che"],
+  ["Mache", "MACHE", "mache"],
+]
+
+const variety_names: List<List<Text>> = [["Rose", "ROSE", "rose"], ["Rosé", "ROSÉ", "rose\u{301}"]]
+
+// Only the order of days matters to a cross. These cross the ends of months and years, and a leap
+// day.
+const calendar: List<Text> = [
+  "0999-12-31", "2023-12-31", "2024-01-01", "2024-01-02", "2024-02-29", "2024-03-01", "2024-10-01",
+  "2025-01-01", "9999-12-30",
+]
+
+pub type Day = Int where 1 <= it <= 9
+pub type Number = Int where 0 <= it <= 7
+pub type Species = Int where 0 <= it <= 2
+pub type Variety = Int where 0 <= it <= 1
+pub type WholeMeters = Int where -4 <= it <= 4
+
+// Added to whole meters, so that plots are often at a distance, or a millimeter to either side of
+// it.
+pub table Offset | millimeters: Int {
+  exact          | 0
+  over           | 1
+  under          | -1
+  odd            | 370
+}
+
+pub table Limit | millimeters: Int? {
+  six           | 6_000
+  five          | 5_000
+  over_three    | 3_001
+  under_one     | 999
+  zero          | 0
+  far           | 800_000
+  blank         | none
+}
+
+// Values from 11 up leave some cells blank. The rest leave none, so that clean lots are common too.
+pub type Gap = Int where 0 <= it <= 15
+
+pub data Row {
+  parents: (Number?, Number?) = (none, none),
+  species: Species = 0,
+  variety: Variety,
+  x: (WholeMeters, Offset),
+  y: (WholeMeters, Offset) = (0, :exact),
+  days: (Day, Day),
+  gap: Gap,
+  spelling: Spelling = 0,
+}
+
+// Each species has the limit in its place, and the isolation file has a spelling of its own.
+pub data Draft { rows: List<Row>, limits: [Limit; 3], spelling: Spelling = 0 }
+
+pub fn Row.parent_list(self) -> List<Int> {
+  [@parents.0, @parents.1].filter_map(parent => parent.map(n => Int(n)))
+}
+
+pub fn Row.has_location(self) -> Bool { @gap is not 11 | 15 }
+pub fn Row.has_start(self) -> Bool { @gap is not 12 | 14 | 15 }
+pub fn Row.has_end(self) -> Bool { @gap is not 13 | 14 | 15 }
+pub fn Row.start(self) -> Int { min(@days.0, @days.1) }
+pub fn Row.end(self) -> Int { max(@days.0, @days.1) }
+
+// In millimeters.
+pub fn Row.east(self) -> Int { @x.0 * 1000 + @x.1.millimeters }
+pub fn Row.north(self) -> Int { @y.0 * 1000 + @y.1.millimeters }
+
+pub fn Row.species_name(self) -> Text { species_names[@species][@spelling] }
+pub fn Row.variety_name(self) -> Text { variety_names[@variety][@spelling] }
+
+// A lot's name, as this row writes it.
+pub fn Row.lot_name(self, number: Int) -> Text { lot_names[number][@spelling] }
+
+pub fn Draft.name(self, number: Int) -> Text { @rows[number].lot_name(number) }
+
+pub fn date_text(day: Int) -> Text { calendar[day - 1] }
+
+pub fn meters_text(millimeters: Int) -> Text {
+  sign = if millimeters < 0 { "-" } else { "" }
+  var decimals = (millimeters.abs() % 1000).zero_pad(3)
+  while decimals.ends_with("0") { decimals.truncate(decimals.size - 1) }
+  "{sign}{millimeters.abs() / 1000}" + if decimals.is_empty() { "" } else { ".{decimals}" }
+}
+
+fn quoted(cell: Str) -> Text { "\"{cell.replace("\"", "\"\"")}\"" }
+
+fn Row.text(self, number: Int) -> Text {
+  parents = @parent_list().map(parent => @lot_name(parent)).join(" ; ")
+  location = if @has_location() { "{meters_text(@east())},{meters_text(@north())}" } else { "," }
+  start = if @has_start() { date_text(@start()) } else { "" }
+  end = if @has_end() { date_text(@end()) } else { "" }
+  "{quoted(@lot_name(number))},{quoted(parents)},{@species_name()}, {@variety_name()}\u{a0},{location},{start},{end}"
+}
+
+pub fn Draft.lots_text(self) -> Text {
+  lines = List.filled_by(@rows.size, number => @rows[number].text(number))
+  lots_file(lines.map(line => line[..]))
+}
+
+pub fn Draft.isolation_text(self) -> Text {
+  var text = "species,distance_m\n"
+  for species, limit in @limits {
+    cell = limit.millimeters.map(millimeters => meters_text(millimeters)) else ""
+    text.add("{species_names[species][@spelling]},{cell}\n")
+  }
+
+  text
+}
