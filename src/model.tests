@@ -2,7 +2,9 @@
 // words.
 import ./assessment { Assessment, assess }
 import ./collection { Collection }
-import ./drafts { Draft, Limit, Number, Row, Spelling, Variety, WholeMeters, date_text }
+import ./drafts {
+  Day, Draft, Gap, Limit, Number, Row, Spelling, Variety, WholeMeters, date_text, meters_text,
+}
 import ./examples { isolation, lots_file }
 import ./reading
 import ./report
@@ -64,7 +66,7 @@ fn Draft.must_be_flagged(self, a: Row, b: Row) -> Bool {
 }
 
 fn Draft.listed_parents(self, number: Int) -> List<Int> {
-  @rows[number].parent_list().filter(parent => parent < @rows.size)
+  Set.of(@rows[number].parent_list()).keys().filter(parent => parent < @rows.size)
 }
 
 fn Draft.ancestors(self, number: Int) -> Set<Int> {
@@ -99,24 +101,194 @@ fn Draft.expected_grade(self, number: Int) -> Str {
   if family.all(member => @is_beyond_doubt(member)) { "CLEAN" } else { "UNKNOWN" }
 }
 
-fn Draft.number_of(self, name: Str) -> Int {
-  List.filled_by(@rows.size, number => @name(number)).find_where(own => own == name)
-    else panic("no lot is named {name}")
+// ## What the report should say
+
+fn Draft.kind(self, number: Int) -> Text {
+  "{@rows[number].variety_name()} ({@rows[number].species_name()})"
 }
 
-// Checks each flag's chain in a lot's report, and returns the lots that they end at.
-fn Draft.checked_sources(self, number: Int, text: Str) -> Set<Int> {
-  var sources = Set<Int>()
-  for line in text.lines() {
-    names = line.strip_prefix("  inherits a flag: ") else continue
-    chain = names.split_text(" <- ").map(name => @number_of(name))
-    expect chain[0] == number and @is_suspect(chain[chain.size - 1])
-    for at in 1..chain.size { expect @rows[chain[at - 1]].parent_list().has(chain[at]) }
-    _ = sources.add(chain[chain.size - 1])
+fn Draft.with_variety(self, number: Int) -> Text {
+  "{@name(number)} ({@rows[number].variety_name()})"
+}
+
+fn Draft.heading(self, number: Int) -> Text {
+  "{@expected_grade(number).pad_end(7)}  {@name(number)}  {@kind(number)}"
+}
+
+fn Draft.flag_reasons(self, number: Int) -> List<Text> {
+  row = @rows[number]
+  var reasons = List<Text>()
+  for parent in @listed_parents(number) {
+    if @rows[parent].species != row.species or @rows[parent].variety != row.variety {
+      reasons.push("was sown from {@name(parent)}, which is {@kind(parent)}")
+    }
   }
 
+  for at, other in @rows {
+    if not @must_be_flagged(row, other) { continue }
+    days = List
+      .filled_by(9, index => index + 1)
+      .filter(day => row.must_bloom_on(day) and other.must_bloom_on(day))
+      .map(day => date_text(day))
+    span = if days.size == 1 { "on {days[0]}" } else { "{days[0]} to {days[days.size - 1]}" }
+    gap = ((4 * squared_gap(row, other)).isqrt() + 1) / 2  // to the nearest millimeter
+    limit = @limit(row) else panic("a flag needs a distance")
+    reasons.push(
+      "grew {meters_text(gap)} m from {@with_variety(at)}, within {meters_text(limit)} m; both bloomed {span}"
+    )
+  }
+
+  reasons
+}
+
+// The loop itself follows this. Any of the shortest will do, so it's checked by itself.
+const loop_reason = "is its own ancestor: "
+
+fn Draft.doubt_reasons(self, number: Int) -> List<Text> {
+  row = @rows[number]
+  var reasons = List<Text>()
+  if @ancestors(number).has(number) { reasons.push(loop_reason) }
+  if not row.has_location() { reasons.push("has no location") }
+  if not row.has_start() { reasons.push("has no date for the start of its bloom") }
+  if not row.has_end() { reasons.push("has no date for the end of its bloom") }
+  if @limit(row) is none {
+    reasons.push("has no isolation distance for its species, {row.species_name()}")
+  }
+
+  for parent in Set.of(row.parent_list()) {
+    if parent >= @rows.size {
+      reasons.push("was sown from {row.lot_name(parent)}, which isn't in the records")
+    }
+  }
+
+  for at, other in @rows {
+    if @may_have_crossed(row, other) and not @must_be_flagged(row, other) {
+      reasons.push("may have bloomed near {@with_variety(at)}: too little is recorded to tell")
+    }
+  }
+
+  reasons
+}
+
+// The fewest generations from a lot up to each of its ancestors, and 0 to itself.
+fn Draft.generations(self, number: Int) -> Map<Int, Int> {
+  var found = Map.of_pairs([(number, 0)])
+  for generation in 1..=@rows.size {
+    for lot in found.keys() {
+      for parent in @listed_parents(lot) { _ = found.get_or_insert(parent, generation) }
+    }
+  }
+
+  found
+}
+
+// Goes through a report, and checks every line of it. Where two chains are equally short, either
+// is accepted.
+type Reader { draft: Draft, lines: List<Text>, reasons: Map<Text, List<List<Text>>>, at: Int = 0 }
+
+fn Reader.new(draft: Draft, text: Str) -> Reader {
+  var reasons = Map<Text, List<List<Text>>>()
+  reasons["flag"] = List.filled_by(draft.rows.size, number => draft.flag_reasons(number))
+  reasons["doubt"] = List.filled_by(draft.rows.size, number => draft.doubt_reasons(number))
+  Reader { draft, lines: text.lines().map(line => copy line), reasons }
+}
+
+fn Reader.next(edit self) -> Text {
+  @at += 1
+  @lines.get(@at - 1) else "(the end of the report)"
+}
+
+fn Reader.is_done(self) -> Bool { @at == @lines.size }
+
+// Checks that each lot in the text is a parent of the one before.
+fn Reader.real_chain(self, text: Str) -> List<Int> {
+  names = List.filled_by(@draft.rows.size, number => @draft.name(number))
+  chain = text.split_text(" <- ")
+    .map(name => names.find_where(own => own == name) else panic("no lot is named {name}"))
+  expect chain.size > 1
+  for at in 1..chain.size {
+    expect @draft.rows[chain[at - 1]].parent_list().has(chain[at])
+  }
+
+  chain.map(number => Int(number))
+}
+
+// The chain on the next line, if that's one for this risk.
+fn Reader.peek_chain(self, risk: Str) -> List<Int>? {
+  @real_chain(try (try @lines.get(@at)).strip_prefix("  inherits a {risk}: "))
+}
+
+fn Reader.check_reasons(edit self, number: Int, risk: Str, indent: Str, most: Int) {
+  reasons = copy @reasons[risk][number]
+  for reason in reasons.first_items(most) {
+    line = @next()
+    expected = "{indent}{@draft.name(number)} {reason}"
+    if reason == loop_reason and line.strip_prefix(expected) is some(rest) {
+      chain = @real_chain(rest)
+      ways_back =
+        @draft.listed_parents(number).filter_map(parent => @draft.generations(parent).get(number))
+      expect chain[0] == number and chain.last() == number and ways_back.min() == chain.size - 2
+    } else {
+      expect line == expected
+    }
+  }
+
+  if reasons.size > most {
+    noun = if reasons.size == most + 1 { "reason" } else { "reasons" }
+    expect @next() == "{indent}and {reasons.size - most} more {noun}, which --lot lists"
+  }
+}
+
+// The lot or its ancestors that have reasons for the risk, with the generations up to each.
+fn Reader.sources(self, number: Int, risk: Str) -> Map<Int, Int> {
+  var sources = @draft.generations(number)
+  sources.retain((lot, _) => not @reasons[risk][lot].is_empty())
   sources
 }
+
+fn Reader.check_entry(edit self, number: Int) {
+  expect @next() == @draft.heading(number)
+  for risk in ["flag", "doubt"] {
+    @check_reasons(number, risk, "  ", 3)
+    if risk == "doubt" and @draft.ancestors(number).has(number) { continue }
+
+    for parent in @draft.listed_parents(number) {
+      nearest = @sources(parent, risk).values().min() else continue
+      if @peek_chain(risk) is some(chain) and chain[1] == parent {
+        source = chain[chain.size - 1]
+        expect chain[0] == number and not chain[1..].has(number) and chain.size - 2 == nearest
+        expect @sources(parent, risk).has(source)
+        _ = @next()
+        @check_reasons(source, risk, "    ", 3)
+      } else {
+        // A chain may only be left out if a shortest one comes back through the lot itself.
+        way_back = @draft.generations(parent).get(number) else panic("lot {number} lacks a chain")
+        expect @sources(number, risk).values().min() == nearest - way_back
+      }
+    }
+  }
+}
+
+fn Reader.check_history(edit self, number: Int) {
+  expect @next() == @draft.heading(number)
+  for risk in ["flag", "doubt"] {
+    @check_reasons(number, risk, "  ", Int.max_value())
+
+    var unseen = @sources(number, risk)
+    _ = unseen.swap_remove(number)
+    while @peek_chain(risk) is some(chain) {
+      source = chain[chain.size - 1]
+      expect chain[0] == number and unseen.values().min() == chain.size - 1
+      expect unseen.swap_remove(source) == chain.size - 1
+      _ = @next()
+      @check_reasons(source, risk, "    ", Int.max_value())
+    }
+
+    expect unseen.is_empty()
+  }
+}
+
+// ## The tests
 
 fn assess_draft(draft: Draft) -> Assessment {
   assess(
@@ -126,26 +298,27 @@ fn assess_draft(draft: Draft) -> Assessment {
 
 fn check_against_model(draft: Draft) {
   assessment = assess_draft(draft)
+  var text = ""
   for number in 0..draft.rows.size {
-    entry = report.entry(assessment, number)
-    var history = ""
-    report.history(assessment, number, piece => history.add(piece))
-    expect entry.words().first() == draft.expected_grade(number)
-    expect history.lines().first() == entry.lines().first()
-
-    suspects = draft.ancestors(number).filter(other => other != number and draft.is_suspect(other))
-    expect draft.checked_sources(number, history) == suspects
-    shown = draft.checked_sources(number, entry)
-    if not draft.is_suspect(number) { expect shown.is_empty() == suspects.is_empty() }
+    text.add(report.entry(assessment, number))
+    report.history(assessment, number, piece => text.add(piece))
   }
+
+  var reader = Reader(draft, text)
+  for number in 0..draft.rows.size {
+    reader.check_entry(number)
+    reader.check_history(number)
+  }
+
+  expect reader.is_done()
 }
 
-test "grades and chains match the model, for any records" (draft: Draft) {
+test "every line of a report matches the model, for any records" (draft: Draft) {
   check_against_model(Draft { ..draft, rows: draft.rows.first_items(8) })
 }
 
 // Those records mostly have loops and mixed blends, which outrank what else there is to find.
-test "grades and chains match the model, for well-kept pedigrees" (
+test "every line of a report matches the model, for well-kept pedigrees" (
   rows: [Row; 8],
   limit: Limit,
   spelling: Spelling,
@@ -159,6 +332,34 @@ test "grades and chains match the model, for well-kept pedigrees" (
   }
 
   check_against_model(Draft { rows: tidy, limits: [:far, limit, :zero], spelling })
+}
+
+test "every line of a report matches the model, for every tangle of three lots" {
+  set_time_limit(120s)
+  choices: List<(Number?, Number?)> = [
+    (none, none),
+    (0, none),
+    (1, none),
+    (2, none),
+    (0, 1),
+    (2, 0),
+    (1, 2),
+  ]
+  var rows = List<Row>()
+  for _ in 0..3 {
+    // A lot is clean on the first day, in doubt without a start, and crossed on the second day.
+    (day, gap): (Day, Gap) = each((1, 0), (1, 12), (2, 0))
+    rows.push(Row {
+      parents: choices[each(0..7)],
+      variety: 0,
+      x: (0, :exact),
+      days: (day, day),
+      gap,
+    })
+  }
+
+  rows.push(Row { variety: 1, x: (1, :exact), days: (2, 2), gap: 0 })
+  check_against_model(Draft { rows, limits: [:six; 3] })
 }
 
 // A bean with each bloom that fits in four days, and each choice of dates left blank.
