@@ -92,9 +92,11 @@ pub fn Row.species_name(self) -> Text { species_names[@species][@spelling] }
 pub fn Row.variety_name(self) -> Text { variety_names[@variety][@spelling] }
 
 // A lot's name, as this row writes it.
-pub fn Row.lot_name(self, number: Int) -> Text { lot_names[number][@spelling] }
+pub fn Row.lot_name(self, number: Int) -> Text { lot_name(number, @spelling) }
 
 pub fn Draft.name(self, number: Int) -> Text { @rows[number].lot_name(number) }
+
+pub fn lot_name(number: Int, spelling: Spelling) -> Text { lot_names[number][spelling] }
 
 pub fn date_text(day: Int) -> Text { calendar[day - 1] }
 

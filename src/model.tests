@@ -1,11 +1,14 @@
 // Compares the whole path from CSV text to report with a slow model that's written from the spec's
 // words.
+import server/scenarios { CommandResult, run_command, write_file }
 import ./assessment { Assessment, assess }
 import ./collection { Collection }
 import ./drafts {
-  Day, Draft, Gap, Limit, Number, Row, Spelling, Variety, WholeMeters, date_text, meters_text,
+  Day, Draft, Gap, Limit, Number, Row, Spelling, Variety, WholeMeters, date_text, lot_name,
+  meters_text,
 }
 import ./examples { isolation, lots_file }
+import ./main
 import ./reading
 import ./report
 
@@ -318,11 +321,7 @@ test "every line of a report matches the model, for any records" (draft: Draft) 
 }
 
 // Those records mostly have loops and mixed blends, which outrank what else there is to find.
-test "every line of a report matches the model, for well-kept pedigrees" (
-  rows: [Row; 8],
-  limit: Limit,
-  spelling: Spelling,
-) {
+fn well_kept(rows: [Row], limit: Limit, spelling: Spelling) -> Draft {
   var tidy = List<Row>()
   for row in rows {
     is_fit = tidy.map(earlier => earlier.variety == row.variety)
@@ -331,7 +330,67 @@ test "every line of a report matches the model, for well-kept pedigrees" (
     tidy.push(Row { ..row, species: 1, parents: (parents.get(0), parents.get(1)) })
   }
 
-  check_against_model(Draft { rows: tidy, limits: [:far, limit, :zero], spelling })
+  Draft { rows: tidy, limits: [:far, limit, :zero], spelling }
+}
+
+test "every line of a report matches the model, for well-kept pedigrees" (
+  rows: [Row; 8],
+  limit: Limit,
+  spelling: Spelling,
+) {
+  check_against_model(well_kept(rows, limit, spelling))
+}
+
+fn expected_exit_code(grades: [Text]) -> Int {
+  if grades.has("ERROR") {
+    2
+  } else if grades.has("FLAGGED") or grades.has("UNKNOWN") {
+    1
+  } else {
+    0
+  }
+}
+
+test "the command's whole output and exit code match the model" (
+  any_draft: Draft,
+  is_well_kept: Bool,
+  asked: Number,
+) with scenarios {
+  set_time_limit(120s)
+  rows = any_draft.rows.first_items(8)
+  draft = if is_well_kept {
+    well_kept(rows, any_draft.limits[0], any_draft.spelling)
+  } else {
+    Draft { ..any_draft, rows }
+  }
+
+  grades: List<Text> = List.filled_by(rows.size, number => copy draft.expected_grade(number))
+  scenarios.run(main.main, autostart: false, () => {
+    write_file("lots.csv", draft.lots_text())
+    write_file("isolation.csv", draft.isolation_text())
+    all = run_command("lots.csv isolation.csv")
+    var reader = Reader(draft, all.stdout)
+    for number in 0..rows.size { reader.check_entry(number) }
+
+    counts = ["error", "flagged", "unknown", "clean"].map(
+      word => "{grades.count(grade => grade.lower_ascii() == word)} {word}"
+    )
+    expect reader.next() == ""
+    expect reader.next()
+      == "{rows.size} {if rows.size == 1 { "lot" } else { "lots" }}: {counts.join(", ")}"
+    expect reader.is_done() and all.stderr == "" and all.exit_code == expected_exit_code(grades)
+
+    name = lot_name(asked, draft.spelling)
+    one = run_command("lots.csv isolation.csv --lot '{name}'")
+    if asked < rows.size {
+      reader = Reader(draft, one.stdout)
+      reader.check_history(asked)
+      expect reader.is_done() and one.exit_code == expected_exit_code([grades[asked]])
+    } else {
+      expect one
+        == CommandResult { exit_code: 2, stderr: "seedcheck: there's no lot named {name}\n" }
+    }
+  })
 }
 
 test "every line of a report matches the model, for every tangle of three lots" {
