@@ -90,8 +90,23 @@ fn neighbors(collection: Collection, id: LotId, wanted: Exposure) -> List<LotId>
 
   lot = collection.lots[id]
   distance = collection.isolation_distance(lot)
-  collection.same_species(id)
-    .filter(other => pollen.exposure(lot, collection.lots[other], distance) == wanted)
+  candidates = collection.same_species(id)
+
+  // With `filter` in place of this loop, the proof comes and goes as other code changes.
+  var found = List<LotId>()
+  for at, other in candidates {
+    invariant every earlier in found {
+      earlier < collection.lots.size and has_exposure(collection, id, earlier, wanted)
+    }
+
+    invariant every earlier in candidates[..at] {
+      if has_exposure(collection, id, earlier, wanted) { found.has(earlier) }
+    }
+
+    if pollen.exposure(lot, collection.lots[other], distance) == wanted { found.push(other) }
+  }
+
+  found
 }
 
 // ## What counts as a cause
