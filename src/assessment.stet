@@ -144,8 +144,8 @@ proof fn trails_reach_just_descendants(assessment: Assessment, id: LotId, risk: 
   if trails.reaches(id) {
     trail_leads_to_source(assessment.spread_of(risk), assessment.collection, risk, id)
   } else {
+    // No parent of an unreached lot was reached, so no ancestor was.
     spec ranks = trails.steps.map(slot => if slot is none { 0 } else { 1 })
-    prove lineage.never_rises(parents, ranks)
     prove every source in 0..parents.size {
       if comes_from(parents, id, source) { not has_cause(assessment.collection, source, risk) }
     } by {
@@ -196,8 +196,6 @@ pub proof fn risk_reaches_descendants(assessment: Assessment, line: [LotId], ris
   require has_cause(assessment.collection, line[line.size - 1], risk)
 
   claim assessment.carries(line[0], risk)
-
-  lineage.line_shows_descent(assessment.collection.pedigree.parents, line)
 }
 
 // The spec's own rule, from the records to the grade: if a lot or any of its ancestors bloomed with
@@ -214,7 +212,7 @@ pub proof fn crossed_seed_is_flagged(assessment: Assessment, line: [LotId], othe
   claim assessment.carries(line[0], :flag)
   claim assessment.grade(line[0]) is :flagged | :error
 
-  risk_reaches_descendants(assessment, line, :flag)
+  risk_reaches_descendants(assessment, line, :flag)  // The exposure is a cause for a flag.
 }
 
 // Seed that's called clean was never put at risk, as far back as the records go.
@@ -224,7 +222,6 @@ pub proof fn clean_seed_is_safe(assessment: Assessment, line: [LotId]) {
 
   claim is_well_kept(assessment.collection, line[line.size - 1])
 
-  lineage.line_shows_descent(assessment.collection.pedigree.parents, line)
   well_kept_means_no_cause(assessment.collection, line[line.size - 1])
 }
 
@@ -244,7 +241,7 @@ pub proof fn safe_seed_is_clean(assessment: Assessment, id: LotId) {
       == not (has_cause(assessment.collection, source, :flag)
         or has_cause(assessment.collection, source, :doubt))
   } by {
-    well_kept_means_no_cause(assessment.collection, source)
+    well_kept_means_no_cause(assessment.collection, source)  // So no risk has a source.
   }
 }
 

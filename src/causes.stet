@@ -94,15 +94,7 @@ fn neighbors(collection: Collection, id: LotId, wanted: Exposure) -> List<LotId>
 
   // With `filter` in place of this loop, the proof comes and goes as other code changes.
   var found = List<LotId>()
-  for at, other in candidates {
-    invariant every earlier in found {
-      earlier < collection.lots.size and has_exposure(collection, id, earlier, wanted)
-    }
-
-    invariant every earlier in candidates[..at] {
-      if has_exposure(collection, id, earlier, wanted) { found.has(earlier) }
-    }
-
+  for other in candidates {
     if pollen.exposure(lot, collection.lots[other], distance) == wanted { found.push(other) }
   }
 

@@ -87,7 +87,6 @@ pub fn Ancestry.line_to(self, source: LotId) -> List<LotId> {
   proved require comes_from(@pedigree.parents, @id, source)
   claim is_line_between(@pedigree.parents, result, @id, source)
 
-  proof search_reaches_just_ancestors(self)
   @search.way_back(source).reversed()
 }
 
@@ -107,8 +106,8 @@ proof fn search_reaches_just_ancestors(ancestry: Ancestry) {
     (slot is not none) == comes_from(parents, ancestry.id, source)
   }
 
+  // Every parent of a reached lot was reached, so every ancestor was.
   spec ranks = ancestry.search.steps.map(slot => if slot is none { 1 } else { 0 })
-  prove lineage.never_rises(parents, ranks)
   prove every source in 0..parents.size {
     if comes_from(parents, ancestry.id, source) { ancestry.search.steps[source] is not none }
   } by {

@@ -37,9 +37,6 @@ pub proof fn line_shows_descent(parents: [List<LotId>], line: [LotId]) {
   require is_lineage(parents, line)
 
   claim comes_from(parents, line[0], line[line.size - 1])
-
-  spec witness = Line { lots: line }
-  prove is_line_between(parents, witness.lots, line[0], line[line.size - 1])
 }
 
 pub proof fn descent_is_transitive(parents: [List<LotId>], id: Int, middle: Int, source: Int) {

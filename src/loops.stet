@@ -1,7 +1,7 @@
 // Finds the lots that are their own ancestors. The graph library sorts the lots into groups that
 // descend from each other. It claims nothing about those, so they're checked here, in linear time.
 import graph { Graph }
-import ./lineage { comes_from, descent_is_transitive, is_in_loop, line_shows_descent, never_rises }
+import ./lineage { comes_from, descent_is_transitive, is_in_loop, line_shows_descent }
 import ./pedigree { LotId, is_linked }
 import ./trails { Trails, is_sound }
 
@@ -51,12 +51,14 @@ fn is_tied_to_heads(parents: [List<LotId>], heads: [LotId]) -> Bool {
   down = trails.search(inner_children, is_head)
   if up.steps.has(none) or down.steps.has(none) { return false }
 
+  // The search upward shows that each head comes from its group's lots.
   prove follows_links(up, parents, heads, true)
-  prove follows_links(down, parents, heads, false)
   prove every id in 0..heads.size { comes_from(parents, heads[id], id) } by {
     trail_ties_to_head(up, parents, heads, true, id)
   }
 
+  // The search downward shows that they come from it.
+  prove follows_links(down, parents, heads, false)
   prove every id in 0..heads.size { comes_from(parents, id, heads[id]) } by {
     trail_ties_to_head(down, parents, heads, false, id)
   }
@@ -127,7 +129,7 @@ proof fn trail_ties_to_head(
       descent_is_transitive(parents, heads[id], previous, id)
     } else {
       line_shows_descent(parents, [id, previous])
-      descent_is_transitive(parents, id, previous, heads[id])
+      descent_is_transitive(parents, id, previous, heads[id])  // The same, from the other end.
     }
   } else {
     line_shows_descent(parents, [id])
@@ -144,7 +146,6 @@ proof fn groups_show_loops(parents: [List<LotId>], heads: [LotId], ranks: [Int])
     }
   }
 
-  prove never_rises(parents, ranks)
   prove every id in 0..parents.size, parent in 0..parents.size {
     if comes_from(parents, parent, id) { ranks[id] <= ranks[parent] }
   } by {

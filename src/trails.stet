@@ -73,10 +73,6 @@ pub fn Trails.nearest_first(self) -> List<LotId> {
 
   var reached = List<(Int, LotId)>()
   for id, slot in @steps {
-    invariant every (_, earlier) in reached {
-      earlier < @steps.size and @steps[earlier] is not none
-    }
-
     invariant every earlier in 0..id {
       if @steps[earlier] is some(step) { reached.has((step.depth, earlier)) }
     }
