@@ -18,6 +18,9 @@
 7. If two plantings would be flagged whatever dates I filled their blanks with, they and their
    descendants carry the flag now.
 8. No overlap is reported on a day that my records don't show both in flower.
+9. If my lot and all its ancestors have complete records that rule out a cross, with every parent
+   listed and no loop, it's called clean.
+10. Every reason that I'm shown is true of my records, and names the right neighbor or parent.
 
 ## Other rules
 - A planting at exactly the isolation distance is within it, and one shared day is an overlap.
@@ -28,6 +31,7 @@
 - A cell that can't be understood, a repeated lot or species, or a bloom that ends before it starts
   stops the run with no report. Each bad row of the first bad file is listed with its line, as far
   as the file is valid CSV.
+- Two columns with the same name stop the run, even if they'd be ignored. Unnamed ones don't.
 - Lengths have at most three decimals, and a distance can't be negative. A blank distance, or just
   one of `x_m` and `y_m`, counts as missing.
 - A missing end of a bloom could be the day of its start or any later one, even in another year, and
@@ -39,3 +43,5 @@
 - Dates aren't compared between a parent and its child.
 - Lots are reported in the file's order, and a lot's doubts are shown even if it's flagged. An
   ERROR's entry leaves out the doubts that it inherits, which `--lot` lists.
+- An ERROR's entry has no chain through a parent whose nearest flag comes by way of the lot itself.
+  `--lot` lists any farther ones.

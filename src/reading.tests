@@ -65,6 +65,12 @@ test "a file without the right header is refused" {
   expect distance_mistakes("species,feet\n") == ["1: the header lacks distance_m"]
 }
 
+test "two columns can't have the same name, unless it's blank" {
+  expect distance_mistakes("species,distance_m,{each("Species", "notes,Notes")}\n")
+    == ["1: two columns have the same name"]
+  expect distance_mistakes("species,distance_m,,\npea,3,,\n").is_empty()
+}
+
 test "each cell of a lot goes to its field" {
   expect read_lots("{header}C-3, A ; b;;a,Bean,Tiger Eye,-1.5,20,2025-12-20,2026-01-10") == [
     Lot {
