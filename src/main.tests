@@ -252,6 +252,28 @@ test "a lone date flags nothing that's too far away, or has no location" with sc
   })
 }
 
+test "a species that's pasted in with a no-break space is still that species" with scenarios {
+  with_tool(() => {
+    write_file("isolation.csv", "species,distance_m\nCucurbita pepo,800\n")
+    expect check([
+      "A,,Cucurbita pepo,Delicata,0,0,2025-07-01,2025-07-31",
+      "B,,Cucurbita\u{a0}pepo,Zucchini,1,0,2025-07-01,2025-07-31",
+    ])
+      == CommandResult {
+        exit_code: 1,
+        stdout: """
+          FLAGGED  A  Delicata (Cucurbita pepo)
+            A grew 1 m from B (Zucchini), within 800 m; both bloomed 2025-07-01 to 2025-07-31
+          FLAGGED  B  Zucchini (Cucurbita\u{a0}pepo)
+            B grew 1 m from A (Delicata), within 800 m; both bloomed 2025-07-01 to 2025-07-31
+
+          2 lots: 0 error, 2 flagged, 0 unknown, 0 clean
+
+          """,
+      }
+  })
+}
+
 test "a file that's missing or has mistakes is refused" with scenarios {
   with_tool(() => {
     expect run_command("gone.csv isolation.csv")
