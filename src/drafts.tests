@@ -2,28 +2,31 @@
 // that plots, blooms and names often coincide, but they're written in many ways.
 import ./examples { lots_file }
 
-// Three ways to write each name: they differ in case, or in whether an accent is a character of its
-// own. Names that differ by an accent are different names.
-pub type Spelling = Int where 0 <= it <= 2
+// Four ways to write each name: they differ in case, in whether an accent is a character of its
+// own, or in ways that can't be seen. Names that differ by an accent are different names.
+pub type Spelling = Int where 0 <= it <= 3
 
 const lot_names: List<List<Text>> = [
-  ["L0", "l0", "L0"],
-  ["Épi", "éPI", "E\u{301}pi"],
-  ["Epi", "EPI", "epi"],
-  ["Боб 3", "БОБ 3", "боб 3"],
-  ["Jar, \"old\"", "JAR, \"OLD\"", "jar, \"old\""],
-  ["Ñ-5", "ñ-5", "n\u{303}-5"],
-  ["豆 a", "豆 A", "豆 a"],
-  ["L07", "l07", "L07"],
+  ["L0", "l0", "L0", "\u{200b}L0"],
+  ["Épi", "éPI", "E\u{301}pi", "É\u{ad}pi"],
+  ["Epi", "EPI", "epi", "Epi\u{2060}"],
+  ["Боб 3", "БОБ 3", "боб 3", "Боб\u{a0}3"],
+  ["Jar, \"old\"", "JAR, \"OLD\"", "jar, \"old\"", "Jar,  \"old\""],
+  ["Ñ-5", "ñ-5", "n\u{303}-5", "N\u{200d}\u{303}-5"],
+  ["豆 a", "豆 A", "豆 a", "豆\u{3000}a"],
+  ["L07", "l07", "L07", "L07 \u{feff}"],
 ]
 
 const species_names: List<List<Text>> = [
-  ["bean", "BEAN", "Bean"],
-  ["Mâche", "MÂCHE", "ma\u{302}che"],
-  ["Mache", "MACHE", "mache"],
+  ["bean", "BEAN", "Bean", "bean\u{200b}"],
+  ["Mâche", "MÂCHE", "ma\u{302}che", "Mâ\u{ad}che"],
+  ["Mache", "MACHE", "mache", "\u{feff}Mache"],
 ]
 
-const variety_names: List<List<Text>> = [["Rose", "ROSE", "rose"], ["Rosé", "ROSÉ", "rose\u{301}"]]
+const variety_names: List<List<Text>> = [
+  ["Rose", "ROSE", "rose", "Ro\u{ad}se"],
+  ["Rosé", "ROSÉ", "rose\u{301}", "Rosé\u{200b}"],
+]
 
 // Only the order of days matters to a cross. These cross the ends of months and years, and a leap
 // day.
