@@ -32,6 +32,7 @@
   stops the run with no report. Each bad row of the first bad file is listed with its line, as far
   as the file is valid CSV.
 - Two columns with the same name stop the run, even if they'd be ignored. Unnamed ones don't.
+- A cell that has only spaces and invisible characters is blank.
 - Lengths have at most three decimals, and a distance can't be negative. A blank distance, or just
   one of `x_m` and `y_m`, counts as missing.
 - A missing end of a bloom could be the day of its start or any later one, even in another year, and

@@ -51,7 +51,7 @@ fn read_parents(row: Row) -> List<Name> {
   var parents = List<Name>(), seen = Set<Text>()
   for part in cell.split(';') {
     parent = Name(unicode.trim(part))
-    if not parent.text.is_empty() and seen.add(parent.key) { parents.push(parent) }
+    if not parent.key.is_empty() and seen.add(parent.key) { parents.push(parent) }
   }
 
   parents

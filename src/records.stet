@@ -1,6 +1,6 @@
 // What a seed saver has written down.
 import time { Date }
-import unicode
+import ./spelling
 
 // Lengths are exact to the millimeter, so that rounding never decides whether two plots are too
 // close.
@@ -10,7 +10,7 @@ pub type Distance = Meters where it >= 0
 // A name as it was written, and the key by which it's compared.
 pub data Name { text: Text, key: Text }
 
-pub fn Name.new(text: Str) -> Name { Name { text, key: unicode.name_key(text) } }
+pub fn Name.new(text: Str) -> Name { Name { text, key: spelling.key(text) } }
 
 // The middle of a plot, measured from a point that all the records share.
 pub data Location { x: Meters, y: Meters }

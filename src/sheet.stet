@@ -1,6 +1,7 @@
 // Reads a CSV file that a person keeps by hand, and collects its mistakes with their line numbers.
 import csv
 import unicode
+import ./spelling
 
 pub data Mistake { line: Int, message: Text }
 
@@ -17,7 +18,7 @@ pub fn Row.line(self) -> Int { @reader.line }
 // Returns the cell without the spaces around it, or none if it's blank.
 pub fn Row.optional(self, column: Str) -> Text? {
   cell = unicode.trim(@reader.get(column) else panic("each_row has checked the header"))
-  if cell.is_empty() { none } else { cell }
+  if spelling.looks_blank(cell) { none } else { cell }
 }
 
 pub fn Row.required(self, column: Str) -> Text {
@@ -30,7 +31,7 @@ pub fn each_row(text: Str, columns: [Str], handle: fn(Row) fails BadRow) {
   var mistakes = List<Mistake>()
   {
     var reader = csv.named_reader(text, ',')
-    reader.rename_columns(name => unicode.name_key(name))
+    reader.rename_columns(name => spelling.key(name))
     missing = columns.filter(column => not reader.names.any(name => name == column))
     if not missing.is_empty() {
       message = "the header lacks {missing.join(", ")}"
@@ -38,7 +39,7 @@ pub fn each_row(text: Str, columns: [Str], handle: fn(Row) fails BadRow) {
     }
 
     while reader.next() {
-      if reader.row.all(cell => unicode.trim(cell).is_empty()) { continue }
+      if reader.row.all(cell => spelling.looks_blank(cell)) { continue }
       handle(Row { reader }) catch bad {
         mistakes.push(Mistake { line: reader.line, message: bad.message })
       }
