@@ -274,6 +274,25 @@ test "a species that's pasted in with a no-break space is still that species" wi
   })
 }
 
+test "two ditto marks don't hide the planting between them" with scenarios {
+  with_tool(() => {
+    write_file(
+      "lots.csv",
+      """
+        lot,parents,species,variety,x_m,y_m,bloom_start,bloom_end,notes
+        K,,bean,Kidney,50,0,2025-07-01,2025-07-31,a wet year
+        A,,bean,Pinto,0,0,2025-07-01,2025-07-31,"
+        B,,bean,Navy,1,0,2025-07-01,2025-07-31,"
+
+        """,
+    )
+    expect run_command("lots.csv isolation.csv") == CommandResult {
+      exit_code: 2,
+      stderr: "seedcheck: lots.csv, line 3: a quote mark makes the next row part of this one\n",
+    }
+  })
+}
+
 test "a file that's missing or has mistakes is refused" with scenarios {
   with_tool(() => {
     expect run_command("gone.csv isolation.csv")
