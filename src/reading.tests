@@ -152,3 +152,54 @@ test "every mistake in the lots is listed with its line" {
       "10: bloom_end is before bloom_start",
     ]
 }
+
+// Three plantings, with a column that's ignored.
+fn plain_rows() -> List<List<Text>> {
+  ["A", "B", "C"].map(name => {
+    "{name},,bean,Pinto,0,0,2025-07-01,2025-07-31,wet".split(',').map(cell => copy cell)
+  })
+}
+
+fn expect_no_row_lost(rows: [List<Text>]) {
+  text = header.replace("\n", ",notes\n") + rows.map(row => row.join(",")).join("\n")
+  lots = read_lots(text) catch _ { return }
+  expect lots.size == rows.size
+}
+
+test "a file with ditto marks is refused, or has a lot for each line" {
+  text_columns = [1, 2, 3, 8]
+  for choice in 0..(1 << 12) {
+    var rows = plain_rows()
+    for bit in 0..12 {
+      if (choice >> bit) % 2 == 1 { rows[bit / 4][text_columns[bit % 4]] = "\"" }
+    }
+
+    expect_no_row_lost(rows)
+  }
+}
+
+test "a file with two stray quotes is refused, or has a lot for each line" {
+  for opening in 0..27 {
+    for closing in 0..27 {
+      var rows = plain_rows()
+      rows[opening / 9][opening % 9].insert(0, "\"")
+      rows[closing / 9][closing % 9].add("\"")
+      expect_no_row_lost(rows)
+    }
+  }
+}
+
+test "a note may have several lines and many commas, in any column" {
+  note = each(
+    "wet\nthen dry",
+    "wet, cold\r\n\r\nthen 1,600 seeds\r\n",
+    "Traits:\nred, tall, early, sweet, hardy, flat, long, thin, waxy, and stringless",
+  )
+  column = each(0..=8)
+  var names = header.trim().split(',').map(name => copy name), cells = copy plain_rows()[0]
+  names.insert(column, "notes")
+  _ = cells.pop()
+  cells.insert(column, "\"{note}\"")
+  expect read_lots("{names.join(",")}\n{cells.join(",")}\n")
+    == read_lots(lots_file(["A,,bean,Pinto,0,0,2025-07-01,2025-07-31"]))
+}
