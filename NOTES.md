@@ -32,6 +32,9 @@
   stops the run with no report. Each bad row of the first bad file is listed with its line, as far
   as the file is valid CSV.
 - Two columns with the same name stop the run, even if they'd be ignored. Unnamed ones don't.
+- A quoted cell may have several lines. But a lot's row stops the run if two of its lines each have
+  the commas of a whole row, not all followed by a space, since that's how ditto marks hide a
+  planting. A row that they hide in the isolation file shows as a missing distance.
 - A cell that has only spaces and invisible characters is blank.
 - Lengths have at most three decimals, and a distance can't be negative. A blank distance, or just
   one of `x_m` and `y_m`, counts as missing.

@@ -25,6 +25,19 @@ pub fn Row.required(self, column: Str) -> Text {
   @optional(column) else fail BadRow { message: "{column} is blank" }
 }
 
+// Two stray quotes, such as ditto marks, are valid CSV, and make one cell of all that's between
+// them. That shows as several lines that each have the commas of a whole row. A real note can have
+// as many, but with a space after each.
+pub fn Row.hides_other_rows(self) -> Bool {
+  cells = @reader.row
+  whole_rows = cells.join(",").lines().count(line => {
+    commas = line.count(",")
+    commas >= cells.size - 1 and commas > line.count(", ")
+  })
+
+  whole_rows > 1
+}
+
 // Passes on each row that isn't blank. The header has to name all of `columns`, in any order and
 // any case, and may have others.
 pub fn each_row(text: Str, columns: [Str], handle: fn(Row) fails BadRow) {
