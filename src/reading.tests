@@ -71,6 +71,16 @@ test "two columns can't have the same name, unless it's blank" {
   expect distance_mistakes("species,distance_m,,\npea,3,,\n").is_empty()
 }
 
+test "blank lines and unnamed columns may have spaces in them" {
+  expect distance_mistakes("species,distance_m, , \npea,3, , \n").is_empty()
+  expect distance_mistakes("species,distance_m\npea,3\n \n").is_empty()
+}
+
+test "the header is the first row that isn't blank" {
+  expect distance_mistakes("\n\nspecies,feet\n") == ["3: the header lacks distance_m"]
+  expect distance_mistakes(",\nspecies,distance_m\npea,3\n").is_empty()
+}
+
 test "each cell of a lot goes to its field" {
   expect read_lots("{header}C-3, A ; b;;a,Bean,Tiger Eye,-1.5,20,2025-12-20,2026-01-10") == [
     Lot {
