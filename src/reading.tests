@@ -81,6 +81,44 @@ test "the header is the first row that isn't blank" {
   expect distance_mistakes(",\nspecies,distance_m\npea,3\n").is_empty()
 }
 
+table Blank | cell: Str {
+  empty     | ""
+  space     | " "
+  tab       | "\t"
+  unseen    | "\u{200b}"
+}
+
+// Up to three cells that show nothing.
+fn blank_cells(cells: [Blank]) -> List<Text> { cells.first_items(3).map(blank => copy blank.cell) }
+
+test "blank rows and unnamed columns change nothing but the line numbers" (
+  above: [List<List<Blank>>; 3],
+  unnamed: List<Blank>,
+  is_header_bad: Bool,
+  is_row_bad: Bool,
+) {
+  rows: List<Text> = [
+    if is_header_bad { "species,feet" } else { "species,distance_m" },
+    "pea,3",
+    if is_row_bad { "bean,-6" } else { "bean,6" },
+  ]
+  var lines = List<Text>(), line_numbers = List<Int>()
+  for at, row in rows {
+    for blanks in above[at] { lines.push(blank_cells(blanks).join(",")) }
+    lines.push(row + blank_cells(unnamed).map(cell => ",{cell}").join(""))
+    line_numbers.push(lines.size)
+  }
+
+  text = lines.join("\n")
+  if is_header_bad {
+    expect distance_mistakes(text) == ["{line_numbers[0]}: the header lacks distance_m"]
+  } else if is_row_bad {
+    expect distance_mistakes(text) == ["{line_numbers[2]}: distance_m is negative"]
+  } else {
+    expect read_distances(text) == read_distances(rows.join("\n"))
+  }
+}
+
 test "each cell of a lot goes to its field" {
   expect read_lots("{header}C-3, A ; b;;a,Bean,Tiger Eye,-1.5,20,2025-12-20,2026-01-10") == [
     Lot {
