@@ -35,7 +35,8 @@
 - A quoted cell may have several lines. But a lot's row stops the run if two of its lines each have
   the commas of a whole row, not all followed by a space, since that's how ditto marks hide a
   planting. A row that they hide in the isolation file shows as a missing distance.
-- A cell that has only spaces and invisible characters is blank.
+- A cell that has only spaces and invisible characters is blank. Blank rows are skipped, even above
+  the header.
 - Lengths have at most three decimals, and a distance can't be negative. A blank distance, or just
   one of `x_m` and `y_m`, counts as missing.
 - A missing end of a bloom could be the day of its start or any later one, even in another year, and

@@ -11,13 +11,14 @@ pub data BadSheet { mistakes: List<Mistake> }
 // What a row's handler fails with. The rows after it are still read.
 pub data BadRow { message: Text }
 
-pub type Row { reader: read csv.Reader }
+pub type Row { reader: read csv.Reader, names: [Text] }
 
 pub fn Row.line(self) -> Int { @reader.line }
 
 // Returns the cell without the spaces around it, or none if it's blank.
 pub fn Row.optional(self, column: Str) -> Text? {
-  cell = unicode.trim(@reader.get(column) else panic("each_row has checked the header"))
+  at = @names.find_where(name => name == column) else panic("each_row has checked the header")
+  cell = unicode.trim(@reader.row[at])
   if spelling.looks_blank(cell) { none } else { cell }
 }
 
@@ -43,17 +44,15 @@ pub fn Row.hides_other_rows(self) -> Bool {
 pub fn each_row(text: Str, columns: [Str], handle: fn(Row) fails BadRow) {
   var mistakes = List<Mistake>()
   {
-    var reader = csv.named_reader(text, ',')
-    reader.rename_columns(name => spelling.key(name))
-    missing = columns.filter(column => not reader.names.any(name => name == column))
-    if not missing.is_empty() {
-      message = "the header lacks {missing.join(", ")}"
-      fail BadSheet { mistakes: [Mistake { line: 1, message }] }
-    }
+    // A `named_reader` would judge the header and the rows before blank ones could be skipped.
+    var reader = csv.reader(text, ',')
+    names = read_header(edit reader, columns)
+    while next_row(edit reader) {
+      if reader.row.size != names.size {
+        fail csv.ParseError { line: reader.line, kind: :wrong_cell_count }
+      }
 
-    while reader.next() {
-      if reader.row.all(cell => spelling.looks_blank(cell)) { continue }
-      handle(Row { reader }) catch bad {
+      handle(Row { reader, names }) catch bad {
         mistakes.push(Mistake { line: reader.line, message: bad.message })
       }
     }
@@ -62,4 +61,35 @@ pub fn each_row(text: Str, columns: [Str], handle: fn(Row) fails BadRow) {
   }
 
   if not mistakes.is_empty() { fail BadSheet { mistakes } }
+}
+
+// Returns the key of each column's name.
+fn read_header(edit reader: csv.Reader, columns: [Str]) -> List<Text> {
+  names: List<Text> = if next_row(edit reader) {
+    reader.row.map(name => spelling.key(name))
+  } else {
+    []
+  }
+
+  named = names.filter(name => not name.is_empty())
+  if Set.of(named).size < named.size {
+    fail csv.ParseError { line: reader.line, kind: :duplicate_column }
+  }
+
+  missing = columns.filter(column => not names.any(name => name == column))
+  if not missing.is_empty() {
+    message = "the header lacks {missing.join(", ")}"
+    fail BadSheet { mistakes: [Mistake { line: reader.line, message }] }
+  }
+
+  names
+}
+
+// Moves to the next row that isn't blank, and says whether there is one.
+fn next_row(edit reader: csv.Reader) -> Bool {
+  while reader.next() {
+    if not reader.row.all(cell => spelling.looks_blank(cell)) { return true }
+  }
+
+  false
 }
