@@ -76,6 +76,12 @@ test "blank lines and unnamed columns may have spaces in them" {
   expect distance_mistakes("species,distance_m\npea,3\n \n").is_empty()
 }
 
+test "the zeros that a crash leaves in a file aren't blank" {
+  expect distance_mistakes("species,distance_m\npea,3\n\u{0}\u{0}\u{0}")
+    == ["3: a row has a different number of cells than the header"]
+  expect distance_mistakes("species,distance_m\npea,\u{0}\u{0}\u{0}").size == 1
+}
+
 test "the header is the first row that isn't blank" {
   expect distance_mistakes("\n\nspecies,feet\n") == ["3: the header lacks distance_m"]
   expect distance_mistakes(",\nspecies,distance_m\npea,3\n").is_empty()
