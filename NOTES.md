@@ -1,6 +1,14 @@
 # Notes
 
 ## Open questions about the spec
+- **Should a species with no isolation distance put its neighbors of other species in doubt?** It
+  may be a slip, such as `C. pepo` for `Cucurbita pepo`. Taken as no: that lot is unknown, but a
+  squash that bloomed a meter from it is clean. Saying yes would also doubt the neighbors of every
+  species that's simply not in the table.
+- **Is `unknown` or `?` a variety?** Taken as yes, like any other name, so two such plantings side
+  by side are both clean. They could instead be taken as a missing variety, and be in doubt.
+- **Should a lot that bloomed before its parent be in doubt?** Taken as no: their dates aren't
+  compared. So a mistyped year can hide a cross, and the lot is clean.
 - **Is a planting with no dates flagged beside one that bloomed from 0000-01-01 to 9999-12-31?** Any
   dates that could be written would overlap (rule 7), but the records show no shared day (rule 8).
   Taken as no: both are unknown.
@@ -44,8 +52,10 @@
 - A pair that's flagged by a lone date gets no "may have bloomed" line. The blank is still reported,
   and inherited as a doubt.
 - A parent of another species counts as another variety. So does a variety that was renamed.
+- Names that differ in an accent, in punctuation (`'` and `’`), or in the Turkish cases of i (`İ`
+  and `i`, `I` and `ı`) are different names.
 - A lot's name can't have a semicolon. A parent that's listed twice counts once.
-- Dates aren't compared between a parent and its child.
+- If `--lot` is given twice, only the last counts.
 - Lots are reported in the file's order, and a lot's doubts are shown even if it's flagged. An
   ERROR's entry leaves out the doubts that it inherits, which `--lot` lists.
 - An ERROR's entry has no chain through a parent whose nearest flag comes by way of the lot itself.
