@@ -225,6 +225,22 @@ pub proof fn clean_seed_is_safe(assessment: Assessment, line: [LotId]) {
   well_kept_means_no_cause(assessment.collection, line[line.size - 1])
 }
 
+// Seed that's called clean has dates that could be true: as far back as the records go, they show
+// that each planting began to bloom only after those that it was sown from had finished.
+pub proof fn clean_seed_has_possible_dates(assessment: Assessment, line: [LotId], parent: Lot) {
+  require is_lineage(assessment.collection.pedigree.parents, line),
+    assessment.collection.lots.has(parent)
+  require assessment.grade(line[0]) is :clean
+
+  spec ancestor = assessment.collection.lots[line[line.size - 1]]
+
+  require any name in ancestor.parents { name.key == parent.name.key }
+
+  claim parent.bloom.end is some(end) and ancestor.bloom.start is some(start) and end < start
+
+  clean_seed_is_safe(assessment, line)
+}
+
 // Good seed is never put in doubt: a lot is clean if it and all its ancestors were well kept.
 pub proof fn safe_seed_is_clean(assessment: Assessment, id: LotId) {
   require id < assessment.collection.lots.size

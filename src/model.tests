@@ -88,11 +88,23 @@ fn Draft.is_suspect(self, number: Int) -> Bool {
   })
 }
 
+// The other lots among its parents that were still to finish on the day that it began to bloom.
+fn Draft.unfinished_parents(self, number: Int) -> List<Int> {
+  row = @rows[number]
+  @listed_parents(number).filter(parent => {
+    parent != number
+      and row.has_start()
+      and @rows[parent].has_end()
+      and row.start() <= @rows[parent].end()
+  })
+}
+
 fn Draft.is_beyond_doubt(self, number: Int) -> Bool {
   row = @rows[number]
   row.is_complete()
     and @limit(row) is not none
     and row.parent_list().all(parent => parent < @rows.size)
+    and @unfinished_parents(number).is_empty()
     and not @ancestors(number).has(number)
     and not @rows.any(other => @may_have_crossed(row, other))
 }
@@ -162,6 +174,12 @@ fn Draft.doubt_reasons(self, number: Int) -> List<Text> {
     if parent >= @rows.size {
       reasons.push("was sown from {row.lot_name(parent)}, which isn't in the records")
     }
+  }
+
+  for parent in @unfinished_parents(number) {
+    start = date_text(row.start())
+    end = date_text(@rows[parent].end())
+    reasons.push("began to bloom on {start}, but its parent {@name(parent)} bloomed until {end}")
   }
 
   for at, other in @rows {
@@ -341,6 +359,26 @@ test "every line of a report matches the model, for well-kept pedigrees" (
   check_against_model(well_kept(rows, limit, spelling))
 }
 
+// With dates drawn at random, most lots bloom before a parent, and few are left to be clean or just
+// to pass a doubt on. This gives each lot a day that's later than its parents', unless it's in a
+// loop.
+fn in_generations(draft: Draft) -> Draft {
+  rows = List.filled_by(draft.rows.size, number => {
+    day = Day(1 + draft.ancestors(number).size)
+    Row { ..draft.rows[number], days: (day, day) }
+  })
+
+  Draft { ..draft, rows }
+}
+
+test "every line of a report matches the model, for pedigrees with possible dates" (
+  rows: [Row; 8],
+  limit: Limit,
+  spelling: Spelling,
+) {
+  check_against_model(in_generations(well_kept(rows, limit, spelling)))
+}
+
 fn expected_exit_code(grades: [Text]) -> Int {
   if grades.has("ERROR") {
     2
@@ -406,19 +444,14 @@ test "every line of a report matches the model, for every tangle of three lots" 
   ]
   var rows = List<Row>()
   for _ in 0..3 {
-    // A lot is clean on the first day, in doubt without a start, and crossed on the second day.
-    (day, gap): (Day, Gap) = each((1, 0), (1, 12), (2, 0))
-    rows.push(Row {
-      parents: choices[each(0..7)],
-      variety: 0,
-      x: (0, :exact),
-      days: (day, day),
-      gap,
-    })
+    // A lot is clean far from the other variety, in doubt without a start, and crossed beside it.
+    (x, gap): (WholeMeters, Gap) = each((-4, 0), (-4, 12), (3, 0))
+    rows.push(Row { parents: choices[each(0..7)], variety: 0, x: (x, :exact), days: (1, 1), gap })
   }
 
-  rows.push(Row { variety: 1, x: (1, :exact), days: (2, 2), gap: 0 })
-  check_against_model(Draft { rows, limits: [:six; 3] })
+  var draft = in_generations(Draft { rows, limits: [:six; 3] })
+  draft.rows.push(Row { variety: 1, x: (4, :exact), days: (1, 9), gap: 0 })
+  check_against_model(draft)
 }
 
 // A bean with each bloom that fits in four days, and each choice of dates left blank.
