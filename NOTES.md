@@ -7,8 +7,6 @@
   species that's simply not in the table.
 - **Is `unknown` or `?` a variety?** Taken as yes, like any other name, so two such plantings side
   by side are both clean. They could instead be taken as a missing variety, and be in doubt.
-- **Should a lot that bloomed before its parent be in doubt?** Taken as no: their dates aren't
-  compared. So a mistyped year can hide a cross, and the lot is clean.
 - **Is a planting with no dates flagged beside one that bloomed from 0000-01-01 to 9999-12-31?** Any
   dates that could be written would overlap (rule 7), but the records show no shared day (rule 8).
   Taken as no: both are unknown.
@@ -27,8 +25,10 @@
    descendants carry the flag now.
 8. No overlap is reported on a day that my records don't show both in flower.
 9. If my lot and all its ancestors have complete records that rule out a cross, with every parent
-   listed and no loop, it's called clean.
+   listed and no loop, it's called clean, unless rule 11 says otherwise.
 10. Every reason that I'm shown is true of my records, and names the right neighbor or parent.
+11. A lot that began to bloom before a parent had finished is never called clean, and nor are its
+    descendants.
 
 ## Other rules
 - A planting at exactly the isolation distance is within it, and one shared day is an overlap.
@@ -51,6 +51,10 @@
   a missing start the day of its end or any earlier one. An overlap that depends on which is a doubt.
 - A pair that's flagged by a lone date gets no "may have bloomed" line. The blank is still reported,
   and inherited as a doubt.
+- A lot gets a "began to bloom" line for each listed parent whose `bloom_end` is on or after its
+  `bloom_start`. There's none if either date is blank, or if the parent is the lot itself.
+- A lot's doubts are in this order: its loop, its blanks, unlisted parents, parents that hadn't
+  finished, and then neighbors. Parents are in the order listed, and neighbors in the file's.
 - A parent of another species counts as another variety. So does a variety that was renamed.
 - Names that differ in an accent, in punctuation (`'` and `’`), or in the Turkish cases of i (`İ`
   and `i`, `I` and `ı`) are different names.

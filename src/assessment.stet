@@ -239,6 +239,9 @@ pub proof fn clean_seed_has_possible_dates(assessment: Assessment, line: [LotId]
   claim parent.bloom.end is some(end) and ancestor.bloom.start is some(start) and end < start
 
   clean_seed_is_safe(assessment, line)
+  if assessment.collection.find(parent.name) is some(id) {
+    clean_seed_is_safe(assessment, line + [id])  // So the parent's end isn't blank.
+  }
 }
 
 // Good seed is never put in doubt: a lot is clean if it and all its ancestors were well kept.
@@ -266,10 +269,13 @@ proof fn well_kept_means_no_cause(collection: Collection, id: LotId) {
 
   claim is_well_kept(collection, id)
     == not (has_cause(collection, id, :flag) or has_cause(collection, id, :doubt))
+
+  lineage.line_shows_descent(collection.pedigree.parents, [id])  // So its own parent is a loop.
 }
 
-// The lot's record is complete, it was sown only from listed lots of its own variety, it isn't its
-// own ancestor, and the records show that it was isolated from every other planting.
+// The lot's record is complete, it was sown only from listed lots of its own variety, and bloomed
+// after them. It isn't its own ancestor, and the records show that it was isolated from every other
+// planting.
 spec fn is_well_kept(collection: Collection, id: LotId) -> Bool {
   lot = collection.lots[id]
   distance = collection.distances.get(lot.species.key)
@@ -282,6 +288,11 @@ spec fn is_well_kept(collection: Collection, id: LotId) -> Bool {
         parent.name.key == name.key
           and parent.species.key == lot.species.key
           and parent.variety.key == lot.variety.key
+      }
+    })
+    and (every parent in collection.pedigree.parents[id] {
+      if collection.lots[parent].bloom.end is some(end) and lot.bloom.start is some(start) {
+        end < start
       }
     })
     and not is_in_loop(collection.pedigree.parents, id)

@@ -19,6 +19,7 @@ pub type Cause =
   | no_bloom_end
   | no_isolation_distance
   | unlisted_parent(Text)
+  | unfinished_parent(LotId)
   | maybe_exposed_to(LotId)
 
 pub fn find(collection: Collection, id: LotId, risk: Risk) -> List<Cause> {
@@ -68,13 +69,23 @@ fn doubt_causes(collection: Collection, id: LotId) -> List<Cause> {
   if collection.isolation_distance(lot) is none { causes.push(:no_isolation_distance) }
 
   unlisted = lot.parents.filter(name => collection.find(name) is none)
+  unfinished = collection.pedigree.parents[id].filter(
+    parent => parent != id and began_too_early(lot, collection.lots[parent])
+  )
   causes
     + unlisted.map(name => Cause.unlisted_parent(name.text))
+    + unfinished.map(parent => Cause.unfinished_parent(parent))
     + neighbors(collection, id, :unresolved).map(other => Cause.maybe_exposed_to(other))
 }
 
 fn is_same_variety(a: Lot, b: Lot) -> Bool {
   a.species.key == b.species.key and a.variety.key == b.variety.key
+}
+
+// Seed can't be in flower while the planting that it came from still is, so one of the dates is
+// wrong.
+fn began_too_early(lot: Lot, parent: Lot) -> Bool {
+  lot.bloom.start is some(start) and parent.bloom.end is some(end) and start <= end
 }
 
 // Returns the lots to which this one had the given exposure.
@@ -121,6 +132,8 @@ pub spec fn is_cause(collection: Collection, id: LotId, risk: Risk, cause: Cause
     :unlisted_parent(text) => any name in lot.parents {
       name.text == text and every other in lots { other.name.key != name.key }
     }
+    :unfinished_parent(parent) =>
+      collection.pedigree.parents[id].has(parent) and is_unfinished_parent(collection, id, parent)
     :maybe_exposed_to(other) => other < lots.size
       and not pollen.was_exposed(lot, lots[other], distance)
       and not pollen.was_isolated(lot, lots[other], distance)
@@ -151,7 +164,18 @@ pub spec fn is_doubtful(collection: Collection, id: LotId) -> Bool {
     or lot.bloom.end is none
     or not collection.distances.has(lot.species.key)
     or (any name in lot.parents { collection.find(name) is none })
+    or (any parent in collection.pedigree.parents[id] {
+      is_unfinished_parent(collection, id, parent)
+    })
     or any other in 0..collection.lots.size { has_exposure(collection, id, other, :unresolved) }
+}
+
+// The parent is another lot, and by the records it bloomed until this one's first day or later.
+spec fn is_unfinished_parent(collection: Collection, id: LotId, parent: LotId) -> Bool {
+  parent != id
+    and collection.lots[parent].bloom.end is some(end)
+    and collection.lots[id].bloom.start is some(start)
+    and end >= start
 }
 
 spec fn has_exposure(collection: Collection, id: LotId, other: Int, wanted: Exposure) -> Bool {

@@ -65,6 +65,7 @@ test "a loop is an error, and the other lots are still checked" with scenarios {
         stdout: """
           ERROR    A  Pinto (bean)
             A is its own ancestor: A <- B <- A
+            A began to bloom on 2020-07-01, but its parent B bloomed until 2021-08-15
           ERROR    B  Pinto (bean)
             B is its own ancestor: B <- A <- B
           UNKNOWN  Child  Pinto (bean)

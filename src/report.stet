@@ -129,6 +129,7 @@ fn explain(collection: Collection, id: LotId, cause: Cause) -> Text {
     :no_bloom_end => "has no date for the end of its bloom"
     :no_isolation_distance => "has no isolation distance for its species, {lot.species.text}"
     :unlisted_parent(name) => "was sown from {name}, which isn't in the records"
+    :unfinished_parent(parent) => explain_early_start(lot, collection.lots[parent])
     :maybe_exposed_to(other) =>
       "may have bloomed near {with_variety(collection.lots[other])}: too little is recorded to tell"
   }
@@ -150,6 +151,13 @@ fn explain_exposure(collection: Collection, lot: Lot, other: Lot) -> Text {
   days = if first == last { "on {first}" } else { "{first} to {last}" }
   "grew {gap_text(here, there)} m from {with_variety(other)}, "
     + "within {limit.text().without_trailing_zeros()} m; both bloomed {days}"
+}
+
+fn explain_early_start(lot: Lot, parent: Lot) -> Text {
+  proved require lot.bloom.start is not none and parent.bloom.end is not none
+
+  (some(start), some(end)) = (lot.bloom.start, parent.bloom.end) else panic("both are required")
+  "began to bloom on {start}, but its parent {parent.name.text} bloomed until {end}"
 }
 
 // This is rounded to the millimeter, and is only for showing.
