@@ -368,6 +368,68 @@ test "parents that bloomed too late come after unlisted ones, in the order liste
   })
 }
 
+test "two unidentified plantings that could have crossed are in doubt, and so is a child"
+    with scenarios {
+  with_tool(() => {
+    expect check([
+      "A,,bean,unknown,0,0,2024-07-01,2024-08-01",
+      "B,,bean,?,6,0,2024-08-01,2024-09-01",
+      "C,A,bean,Unknown,0,0,2025-07-01,2025-08-01",
+      "D,,bean,unknown,-6.001,0,2024-07-01,2024-08-01",
+      "E,D,bean,?,0,0,2025-08-02,2025-09-01",
+    ])
+      == CommandResult {
+        exit_code: 1,
+        stdout: """
+          UNKNOWN  A  unknown (bean)
+            A may have crossed with B: the variety of neither is known
+          UNKNOWN  B  ? (bean)
+            B may have crossed with A: the variety of neither is known
+          UNKNOWN  C  Unknown (bean)
+            inherits a doubt: C <- A
+              A may have crossed with B: the variety of neither is known
+          CLEAN    D  unknown (bean)
+          CLEAN    E  ? (bean)
+
+          5 lots: 0 error, 0 flagged, 3 unknown, 2 clean
+
+          """,
+      }
+  })
+}
+
+test "an unidentified variety differs from a named one, and other words are names" with scenarios {
+  with_tool(() => {
+    expect check([
+      "N,,bean,Navy,1,0,2024-07-01,2024-08-01",
+      "A,,bean,unknown,0,0,2024-07-01,2024-08-01",
+      "B,,bean,unknown,,,2024-07-01,2024-08-01",
+      "U,,bean,unnamed,0,0,2025-07-01,2025-08-01",
+      "V,,bean,unnamed,1,0,2025-07-01,2025-08-01",
+    ])
+      == CommandResult {
+        exit_code: 1,
+        stdout: """
+          FLAGGED  N  Navy (bean)
+            N grew 1 m from A (unknown), within 6 m; both bloomed 2024-07-01 to 2024-08-01
+            N may have bloomed near B (unknown): too little is recorded to tell
+          FLAGGED  A  unknown (bean)
+            A grew 1 m from N (Navy), within 6 m; both bloomed 2024-07-01 to 2024-08-01
+            A may have crossed with B: the variety of neither is known
+          UNKNOWN  B  unknown (bean)
+            B has no location
+            B may have bloomed near N (Navy): too little is recorded to tell
+            B may have crossed with A: the variety of neither is known
+          CLEAN    U  unnamed (bean)
+          CLEAN    V  unnamed (bean)
+
+          5 lots: 0 error, 2 flagged, 1 unknown, 2 clean
+
+          """,
+      }
+  })
+}
+
 test "two ditto marks don't hide the planting between them" with scenarios {
   with_tool(() => {
     write_file(
