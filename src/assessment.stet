@@ -244,6 +244,25 @@ pub proof fn clean_seed_has_possible_dates(assessment: Assessment, line: [LotId]
   }
 }
 
+// An unidentified planting is never trusted to be like its neighbor, even another such. If seed is
+// called clean, the records show that every such pair in its past grew apart.
+pub proof fn clean_seed_met_no_unidentified(assessment: Assessment, line: [LotId], other: LotId) {
+  require is_lineage(assessment.collection.pedigree.parents, line),
+    other < assessment.collection.lots.size
+  require assessment.grade(line[0]) is :clean, other != line[line.size - 1]
+
+  spec ancestor = assessment.collection.lots[line[line.size - 1]]
+  spec neighbor = assessment.collection.lots[other]
+  spec distance = assessment.collection.distances.get(ancestor.species.key)
+
+  require ancestor.species.key == neighbor.species.key
+  require ancestor.variety.key == "unknown" or neighbor.variety.key == "unknown"
+
+  claim pollen.were_apart(ancestor, neighbor, distance)
+
+  clean_seed_is_safe(assessment, line)
+}
+
 // Good seed is never put in doubt: a lot is clean if it and all its ancestors were well kept.
 pub proof fn safe_seed_is_clean(assessment: Assessment, id: LotId) {
   require id < assessment.collection.lots.size

@@ -26,7 +26,11 @@ const species_names: List<List<Text>> = [
 const variety_names: List<List<Text>> = [
   ["Rose", "ROSE", "rose", "Ro\u{ad}se"],
   ["Rosé", "ROSÉ", "rose\u{301}", "Rosé\u{200b}"],
+  ["unknown", "?", "UnKnown", "\u{200b}?"],
 ]
+
+// The variety of a planting that nobody has identified.
+pub const unidentified: Variety = 2
 
 // Only the order of days matters to a cross. These cross the ends of months and years, and a leap
 // day.
@@ -38,7 +42,7 @@ const calendar: List<Text> = [
 pub type Day = Int where 1 <= it <= 9
 pub type Number = Int where 0 <= it <= 7
 pub type Species = Int where 0 <= it <= 2
-pub type Variety = Int where 0 <= it <= 1
+pub type Variety = Int where 0 <= it <= 2
 pub type WholeMeters = Int where -4 <= it <= 4
 
 // Added to whole meters, so that plots are often at a distance, or a millimeter to either side of

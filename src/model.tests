@@ -5,7 +5,7 @@ import ./assessment { Assessment, assess }
 import ./collection { Collection }
 import ./drafts {
   Day, Draft, Gap, Limit, Number, Row, Spelling, Variety, WholeMeters, date_text, lot_name,
-  meters_text,
+  meters_text, unidentified,
 }
 import ./examples { isolation, lots_file }
 import ./main
@@ -44,16 +44,26 @@ fn squared_gap(a: Row, b: Row) -> Int {
   (a.east() - b.east()).pow(2) + (a.north() - b.north()).pow(2)
 }
 
-fn Draft.may_have_crossed(self, a: Row, b: Row) -> Bool {
+fn Draft.may_have_shared_pollen(self, a: Row, b: Row) -> Bool {
   is_far = a.has_location()
     and b.has_location()
     and @limit(a) is some(limit)
     and F64(squared_gap(a, b)).sqrt() > F64(limit)
   days = List.filled_by(9, index => index + 1)
   a.species == b.species
-    and a.variety != b.variety
     and not is_far
     and days.any(day => a.may_bloom_on(day) and b.may_bloom_on(day))
+}
+
+fn Draft.may_have_crossed(self, a: Row, b: Row) -> Bool {
+  a.variety != b.variety and @may_have_shared_pollen(a, b)
+}
+
+fn Draft.is_unidentified_pair(self, number: Int, other: Int) -> Bool {
+  number != other
+    and @rows[number].variety == unidentified
+    and @rows[other].variety == unidentified
+    and @may_have_shared_pollen(@rows[number], @rows[other])
 }
 
 // Whether the two would be flagged whatever dates filled their blanks.
@@ -107,6 +117,7 @@ fn Draft.is_beyond_doubt(self, number: Int) -> Bool {
     and @unfinished_parents(number).is_empty()
     and not @ancestors(number).has(number)
     and not @rows.any(other => @may_have_crossed(row, other))
+    and every other in 0..@rows.size { not @is_unidentified_pair(number, other) }
 }
 
 fn Draft.expected_grade(self, number: Int) -> Str {
@@ -185,6 +196,10 @@ fn Draft.doubt_reasons(self, number: Int) -> List<Text> {
   for at, other in @rows {
     if @may_have_crossed(row, other) and not @must_be_flagged(row, other) {
       reasons.push("may have bloomed near {@with_variety(at)}: too little is recorded to tell")
+    }
+
+    if @is_unidentified_pair(number, at) {
+      reasons.push("may have crossed with {@name(at)}: the variety of neither is known")
     }
   }
 
@@ -492,6 +507,15 @@ test "an entry has just the overlap that the records show, and every blank, for 
       heading = "{draft.expected_grade(0).pad_end(7)}  L0  Rose (bean)\n"
       expect report.entry(assess_draft(draft), 0)
         == heading + reasons.map(reason => "  L0 {reason}\n").join("")
+    }
+  }
+}
+
+test "two unidentified plantings match the model, for all small blooms, near and far" {
+  x: WholeMeters = each(2, 3)
+  for row in beans(unidentified, -4) {
+    for other in beans(unidentified, x) {
+      check_against_model(Draft { rows: [row, other], limits: [:six; 3] })
     }
   }
 }

@@ -70,8 +70,12 @@ pub spec fn was_exposed(lot: Lot, other: Lot, distance: Distance?) -> Bool {
 
 // What was recorded is enough to show that the two didn't cross.
 pub spec fn was_isolated(lot: Lot, other: Lot, distance: Distance?) -> Bool {
-  not can_cross(lot, other)
-    or (lot.bloom.end is some(end) and other.bloom.start is some(other_start) and end < other_start)
+  not can_cross(lot, other) or were_apart(lot, other, distance)
+}
+
+// The records show that they bloomed at different times, or too far from each other.
+pub spec fn were_apart(lot: Lot, other: Lot, distance: Distance?) -> Bool {
+  (lot.bloom.end is some(end) and other.bloom.start is some(other_start) and end < other_start)
     or (other.bloom.end is some(other_end) and lot.bloom.start is some(start) and other_end < start)
     or (lot.location is some(here)
       and other.location is some(there)

@@ -177,6 +177,16 @@ test "a name is known by the words that can be seen, in every column" (pieces: L
   }
 }
 
+test "only as a variety is ? the same name as unknown, and no other word is" {
+  [a, b] = read_lots(lots_file(["?,unknown,?,?,,,,", "unknown,?,unknown,unknown,,,,"]))
+    else panic("there are two")
+  expect a.variety.key == b.variety.key and a.variety.text == "?"
+  expect a.species.key != b.species.key and a.parents[0].key != b.parents[0].key
+
+  word = each("unnamed", "??", "unknown?", "unknown 2", "? bean")
+  expect read_lots(lots_file(["A,,bean,{word},,,,"]))[0].variety.key == word
+}
+
 test "blank dates are missing, and so is half a location" {
   [lot] = read_lots("{header}A,,bean,Pinto,{each("1,", ",1", ",")}, ,") else panic("there's one")
   expect lot.parents.is_empty() and lot.location is none
