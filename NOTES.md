@@ -5,8 +5,6 @@
   may be a slip, such as `C. pepo` for `Cucurbita pepo`. Taken as no: that lot is unknown, but a
   squash that bloomed a meter from it is clean. Saying yes would also doubt the neighbors of every
   species that's simply not in the table.
-- **Is `unknown` or `?` a variety?** Taken as yes, like any other name, so two such plantings side
-  by side are both clean. They could instead be taken as a missing variety, and be in doubt.
 - **Is a planting with no dates flagged beside one that bloomed from 0000-01-01 to 9999-12-31?** Any
   dates that could be written would overlap (rule 7), but the records show no shared day (rule 8).
   Taken as no: both are unknown.
@@ -25,9 +23,11 @@
    descendants carry the flag now.
 8. No overlap is reported on a day that my records don't show both in flower.
 9. If my lot and all its ancestors have complete records that rule out a cross, with every parent
-   listed and no loop, it's called clean, unless rule 11 says otherwise.
+   listed and no loop, it's called clean, unless rule 11 or 12 says otherwise.
 10. Every reason that I'm shown is true of my records, and names the right neighbor or parent.
 11. A lot that began to bloom before a parent had finished is never called clean, and nor are its
+    descendants.
+12. Two unidentified plantings that could have crossed are never called clean, and nor are their
     descendants.
 
 ## Other rules
@@ -53,6 +53,9 @@
   and inherited as a doubt.
 - A lot gets a "began to bloom" line for each listed parent whose `bloom_end` is on or after its
   `bloom_start`. There's none if either date is blank, or if the parent is the lot itself.
+- Two unidentified plantings of one species never flag each other. If they could have crossed, each
+  gets just one "may have crossed" line about the other, whether or not there are blanks.
+- `?` and `unknown` are one name only as a variety, and not as a lot, a parent or a species.
 - A lot's doubts are in this order: its loop, its blanks, unlisted parents, parents that hadn't
   finished, and then neighbors. Parents are in the order listed, and neighbors in the file's.
 - A parent of another species counts as another variety. So does a variety that was renamed.

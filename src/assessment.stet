@@ -5,7 +5,7 @@ import ./collection { Collection }
 import ./lineage { comes_from, is_in_loop, is_lineage, is_loop }
 import ./pedigree { LotId }
 import ./pollen
-import ./records { Lot }
+import ./records { Lot, unidentified }
 import ./trails { Trails }
 
 // A lot gets the first of these that applies.
@@ -256,7 +256,7 @@ pub proof fn clean_seed_met_no_unidentified(assessment: Assessment, line: [LotId
   spec distance = assessment.collection.distances.get(ancestor.species.key)
 
   require ancestor.species.key == neighbor.species.key
-  require ancestor.variety.key == "unknown" or neighbor.variety.key == "unknown"
+  require ancestor.variety.key == unidentified or neighbor.variety.key == unidentified
 
   claim pollen.were_apart(ancestor, neighbor, distance)
 

@@ -21,6 +21,7 @@ pub type Cause =
   | unlisted_parent(Text)
   | unfinished_parent(LotId)
   | maybe_exposed_to(LotId)
+  | both_unidentified(LotId)
 
 pub fn find(collection: Collection, id: LotId, risk: Risk) -> List<Cause> {
   require id < collection.lots.size
@@ -75,7 +76,17 @@ fn doubt_causes(collection: Collection, id: LotId) -> List<Cause> {
   causes
     + unlisted.map(name => Cause.unlisted_parent(name.text))
     + unfinished.map(parent => Cause.unfinished_parent(parent))
-    + neighbors(collection, id, :unresolved).map(other => Cause.maybe_exposed_to(other))
+    + neighbors(collection, id, :unresolved).map(other => doubt_about(collection, id, other))
+}
+
+// The cause for an unresolved exposure, which only unidentified plantings can have to their own
+// variety.
+fn doubt_about(collection: Collection, id: LotId, other: LotId) -> Cause {
+  if is_same_variety(collection.lots[id], collection.lots[other]) {
+    :both_unidentified(other)
+  } else {
+    :maybe_exposed_to(other)
+  }
 }
 
 fn is_same_variety(a: Lot, b: Lot) -> Bool {
@@ -137,6 +148,10 @@ pub spec fn is_cause(collection: Collection, id: LotId, risk: Risk, cause: Cause
     :maybe_exposed_to(other) => other < lots.size
       and not pollen.was_exposed(lot, lots[other], distance)
       and not pollen.was_isolated(lot, lots[other], distance)
+      and not pollen.is_unidentified_pair(lot, lots[other])
+    :both_unidentified(other) => other < lots.size
+      and pollen.is_unidentified_pair(lot, lots[other])
+      and not pollen.were_apart(lot, lots[other], distance)
   }
 }
 

@@ -1,6 +1,6 @@
 // Decides whether pollen could have carried between two plantings.
 import time { Date }
-import ./records { Bloom, Days, Distance, Location, Lot }
+import ./records { Bloom, Days, Distance, Location, Lot, unidentified }
 
 // It's unresolved if the answer depends on something that wasn't recorded.
 pub type Exposure = ruled_out | unresolved | exposed
@@ -14,14 +14,18 @@ pub fn exposure(lot: Lot, other: Lot, distance: Distance?) -> Exposure {
     return :ruled_out
   }
 
-  if lot.species.key != other.species.key or lot.variety.key == other.variety.key {
+  if lot.species.key != other.species.key { return :ruled_out }
+
+  // Two unidentified plantings may or may not be alike, but a planting is always like itself.
+  is_same_name = lot.variety.key == other.variety.key
+  if is_same_name and (lot.variety.key != unidentified or lot.name.key == other.name.key) {
     return :ruled_out
   }
 
   (some(here), some(there), some(limit)) =
     (lot.location, other.location, distance) else return :unresolved
   if not is_within(here, there, limit) { return :ruled_out }
-  if shared_days(lot.bloom, other.bloom) is none { :unresolved } else { :exposed }
+  if is_same_name or shared_days(lot.bloom, other.bloom) is none { :unresolved } else { :exposed }
 }
 
 // The days on which the records show both plantings in flower, if there are any.
@@ -70,7 +74,8 @@ pub spec fn was_exposed(lot: Lot, other: Lot, distance: Distance?) -> Bool {
 
 // What was recorded is enough to show that the two didn't cross.
 pub spec fn was_isolated(lot: Lot, other: Lot, distance: Distance?) -> Bool {
-  not can_cross(lot, other) or were_apart(lot, other, distance)
+  not (can_cross(lot, other) or is_unidentified_pair(lot, other))
+    or were_apart(lot, other, distance)
 }
 
 // The records show that they bloomed at different times, or too far from each other.
@@ -85,6 +90,14 @@ pub spec fn were_apart(lot: Lot, other: Lot, distance: Distance?) -> Bool {
 
 spec fn can_cross(lot: Lot, other: Lot) -> Bool {
   lot.species.key == other.species.key and lot.variety.key != other.variety.key
+}
+
+// Two plantings of one species, where the variety of neither is known.
+pub spec fn is_unidentified_pair(lot: Lot, other: Lot) -> Bool {
+  lot.name.key != other.name.key
+    and lot.species.key == other.species.key
+    and lot.variety.key == unidentified
+    and other.variety.key == unidentified
 }
 
 spec fn was_in_bloom(bloom: Bloom, day: Date) -> Bool {

@@ -42,7 +42,7 @@ pub fn read_lots(text: Str) -> List<Lot> {
       name,
       parents: read_parents(row),
       species: Name(row.required("species")),
-      variety: Name(row.required("variety")),
+      variety: Name.of_variety(row.required("variety")),
       location: read_location(row),
       bloom: read_bloom(row),
     })

@@ -12,6 +12,15 @@ pub data Name { text: Text, key: Text }
 
 pub fn Name.new(text: Str) -> Name { Name { text, key: spelling.key(text) } }
 
+// The key of the variety of a planting that nobody has identified.
+pub const unidentified = "unknown"
+
+// As a variety, "?" is another way to write "unknown".
+pub fn Name.of_variety(text: Str) -> Name {
+  name = Name(text)
+  if name.key == "?" { Name { text, key: unidentified } } else { name }
+}
+
 // The middle of a plot, measured from a point that all the records share.
 pub data Location { x: Meters, y: Meters }
 

@@ -132,6 +132,8 @@ fn explain(collection: Collection, id: LotId, cause: Cause) -> Text {
     :unfinished_parent(parent) => explain_early_start(lot, collection.lots[parent])
     :maybe_exposed_to(other) =>
       "may have bloomed near {with_variety(collection.lots[other])}: too little is recorded to tell"
+    :both_unidentified(other) =>
+      "may have crossed with {collection.lots[other].name.text}: the variety of neither is known"
   }
 }
 
