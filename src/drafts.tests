@@ -3,7 +3,8 @@
 import ./examples { lots_file }
 
 // Four ways to write each name: they differ in case, in whether an accent is a character of its
-// own, or in ways that can't be seen. Names that differ by an accent are different names.
+// own, in the kind of apostrophe, or in ways that can't be seen. Names that differ by an accent are
+// different names.
 pub type Spelling = Int where 0 <= it <= 3
 
 const lot_names: List<List<Text>> = [
@@ -11,21 +12,21 @@ const lot_names: List<List<Text>> = [
   ["Épi", "éPI", "E\u{301}pi", "É\u{ad}pi"],
   ["Epi", "EPI", "epi", "Epi\u{2060}"],
   ["Боб 3", "БОБ 3", "боб 3", "Боб\u{a0}3"],
-  ["Jar, \"old\"", "JAR, \"OLD\"", "jar, \"old\"", "Jar,  \"old\""],
+  ["Jo's, \"old\"", "JO’S, \"OLD\"", "jo‘s, \"old\"", "Jo's,  \"old\""],
   ["Ñ-5", "ñ-5", "n\u{303}-5", "N\u{200d}\u{303}-5"],
   ["豆 a", "豆 A", "豆 a", "豆\u{3000}a"],
-  ["L07", "l07", "L07", "L07 \u{feff}"],
+  ["L’07", "l'07", "L‘07", "L'07 \u{feff}"],
 ]
 
 const species_names: List<List<Text>> = [
   ["bean", "BEAN", "Bean", "bean\u{200b}"],
-  ["Mâche", "MÂCHE", "ma\u{302}che", "Mâ\u{ad}che"],
-  ["Mache", "MACHE", "mache", "\u{feff}Mache"],
+  ["Mâche d'or", "MÂCHE D’OR", "ma\u{302}che d‘or", "Mâ\u{ad}che d'or"],
+  ["Mache d'or", "MACHE D‘OR", "mache d'or", "\u{feff}Mache d’or"],
 ]
 
 const variety_names: List<List<Text>> = [
-  ["Rose", "ROSE", "rose", "Ro\u{ad}se"],
-  ["Rosé", "ROSÉ", "rose\u{301}", "Rosé\u{200b}"],
+  ["'Rose'", "‘ROSE’", "’rose’", "'Ro\u{ad}se‘"],
+  ["'Rosé'", "‘ROSÉ’", "’rose\u{301}'", "‘Rosé\u{200b}‘"],
   ["unknown", "?", "UnKnown", "\u{200b}?"],
 ]
 

@@ -1,5 +1,6 @@
 // Compares the whole path from CSV text to report with a slow model that's written from the spec's
 // words.
+import shlex
 import server/scenarios { CommandResult, run_command, write_file }
 import ./assessment { Assessment, assess }
 import ./collection { Collection }
@@ -434,7 +435,7 @@ test "the command's whole output and exit code match the model" (
     expect reader.is_done() and all.stderr == "" and all.exit_code == expected_exit_code(grades)
 
     name = lot_name(asked, draft.spelling)
-    one = run_command("lots.csv isolation.csv --lot '{name}'")
+    one = run_command(shlex.join(["lots.csv", "isolation.csv", "--lot", name]))
     if asked < rows.size {
       reader = Reader(draft, one.stdout)
       reader.check_history(asked)
@@ -495,16 +496,16 @@ test "an entry has just the overlap that the records show, and every blank, for 
           .filter(day => row.must_bloom_on(day) and other.must_bloom_on(day))
           .map(day => date_text(day))
         span = if days.size == 1 { "on {days[0]}" } else { "{days[0]} to {days[days.size - 1]}" }
-        reasons.push("grew 1 m from Épi (Rosé), within 6 m; both bloomed {span}")
+        reasons.push("grew 1 m from Épi ('Rosé'), within 6 m; both bloomed {span}")
       }
 
       if not row.has_start() { reasons.push("has no date for the start of its bloom") }
       if not row.has_end() { reasons.push("has no date for the end of its bloom") }
       if not is_flagged and draft.may_have_crossed(row, other) {
-        reasons.push("may have bloomed near Épi (Rosé): too little is recorded to tell")
+        reasons.push("may have bloomed near Épi ('Rosé'): too little is recorded to tell")
       }
 
-      heading = "{draft.expected_grade(0).pad_end(7)}  L0  Rose (bean)\n"
+      heading = "{draft.expected_grade(0).pad_end(7)}  L0  'Rose' (bean)\n"
       expect report.entry(assess_draft(draft), 0)
         == heading + reasons.map(reason => "  L0 {reason}\n").join("")
     }

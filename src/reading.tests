@@ -71,6 +71,10 @@ test "two columns can't have the same name, unless it's blank" {
   expect distance_mistakes("species,distance_m,,\npea,3,,\n").is_empty()
 }
 
+test "columns that differ in an apostrophe aren't repeats" {
+  expect distance_mistakes("species,distance_m,Jo's,Jo’s\npea,3,,\n").is_empty()
+}
+
 test "blank lines and unnamed columns may have spaces in them" {
   expect distance_mistakes("species,distance_m, , \npea,3, , \n").is_empty()
   expect distance_mistakes("species,distance_m\npea,3\n \n").is_empty()
@@ -144,6 +148,12 @@ table Piece    | typed: Str | seen: Str {
   small        | "o"        | "o"
   accented     | "É"        | "é"
   hyphen       | "-"        | "-"
+  straight     | "'"        | "'"
+  opening      | "‘"        | "'"
+  closing      | "’"        | "'"
+  backtick     | "`"        | "`"
+  prime        | "′"        | "′"
+  double_curl  | "”"        | "”"
   space        | " "        | " "
   tab          | "\t"       | " "
   line_break   | "\r\n"     | " "
