@@ -29,6 +29,7 @@
     descendants.
 12. Two unidentified plantings that could have crossed are never called clean, and nor are their
     descendants.
+13. Which kind of apostrophe I type (`'`, `‘` or `’`) never changes a grade.
 
 ## Other rules
 - A planting at exactly the isolation distance is within it, and one shared day is an overlap.
@@ -59,8 +60,9 @@
 - A lot's doubts are in this order: its loop, its blanks, unlisted parents, parents that hadn't
   finished, and then neighbors. Parents are in the order listed, and neighbors in the file's.
 - A parent of another species counts as another variety. So does a variety that was renamed.
-- Names that differ in an accent, in punctuation (`'` and `’`), or in the Turkish cases of i (`İ`
-  and `i`, `I` and `ı`) are different names.
+- Names that differ in an accent, in punctuation other than the three apostrophes, or in the Turkish
+  cases of i (`İ` and `i`, `I` and `ı`) are different names. In a column's name, the kind of
+  apostrophe counts too.
 - A lot's name can't have a semicolon. A parent that's listed twice counts once.
 - If `--lot` is given twice, only the last counts.
 - Lots are reported in the file's order, and a lot's doubts are shown even if it's flagged. An

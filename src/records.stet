@@ -10,7 +10,7 @@ pub type Distance = Meters where it >= 0
 // A name as it was written, and the key by which it's compared.
 pub data Name { text: Text, key: Text }
 
-pub fn Name.new(text: Str) -> Name { Name { text, key: spelling.key(text) } }
+pub fn Name.new(text: Str) -> Name { Name { text, key: spelling.name_key(text) } }
 
 // The key of the variety of a planting that nobody has identified.
 pub const unidentified = "unknown"

@@ -2,8 +2,11 @@
 // often has odd spaces and invisible characters.
 import unicode
 
-// Two names are the same if they have the same key.
+// Two columns are the same if their headings have the same key.
 pub fn key(text: Str) -> Text { unicode.name_key(visible_words(text).join(" ")) }
+
+// The key for a lot, a species or a variety, whose apostrophes a spreadsheet may have curled.
+pub fn name_key(text: Str) -> Text { key(text).replace("‘", "'").replace("’", "'") }
 
 pub fn looks_blank(text: Str) -> Bool { visible_words(text).is_empty() }
 
