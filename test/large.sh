@@ -45,3 +45,18 @@ grep -q '^    G0 grew 1 m from Neighbor' out
 head -n 1002 deep.csv | sed 's/^G0,,/G0,G999,/' > loop.csv
 expect_exit 2 loop.csv isolation.csv
 expect_same "$(tail -n 1 out)" '1,001 lots: 1,000 error, 1 flagged, 0 unknown, 0 clean'
+
+# The second of the 9,000 is given its parent's year, and the doubt comes down to the last.
+sed -e '/^Neighbor,/d' -e '/^G1,/s/1001-/1000-/g' deep.csv > mistyped.csv
+expect_exit 1 mistyped.csv isolation.csv --lot G8999
+expect_same "$(head -n 1 out)" 'UNKNOWN  G8999  v (s0)'
+expect_same "$(tail -n 1 out)" '    G1 began to bloom on 1000-07-01, but its parent G0 bloomed until 1000-07-31'
+
+# 5,000 unidentified plantings share one bed, so each may have crossed with all the others.
+awk -v header=$header 'BEGIN {
+  print header
+  for (n = 0; n < 5000; n++) printf "U%d,,s0,%s,0,0,2025-07-01,2025-07-31\n", n, (n % 2 ? "?" : "unknown")
+}' > unidentified.csv
+expect_exit 1 unidentified.csv isolation.csv
+expect_same "$(grep -c '^  and 4,996 more reasons' out)" 5000
+expect_same "$(tail -n 1 out)" '5,000 lots: 0 error, 0 flagged, 5,000 unknown, 0 clean'
