@@ -238,7 +238,6 @@ pub proof fn clean_seed_has_possible_dates(assessment: Assessment, line: [LotId]
 
   claim parent.bloom.end is some(end) and ancestor.bloom.start is some(start) and end < start
 
-  clean_seed_is_safe(assessment, line)
   if assessment.collection.find(parent.name) is some(id) {
     clean_seed_is_safe(assessment, line + [id])  // So the parent's end isn't blank.
   }
