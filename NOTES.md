@@ -1,13 +1,7 @@
 # Notes
 
 ## Open questions about the spec
-- **Should a species with no isolation distance put its neighbors of other species in doubt?** It
-  may be a slip, such as `C. pepo` for `Cucurbita pepo`. Taken as no: that lot is unknown, but a
-  squash that bloomed a meter from it is clean. Saying yes would also doubt the neighbors of every
-  species that's simply not in the table.
-- **Is a planting with no dates flagged beside one that bloomed from 0000-01-01 to 9999-12-31?** Any
-  dates that could be written would overlap (rule 7), but the records show no shared day (rule 8).
-  Taken as no: both are unknown.
+None.
 
 ## Rules that must always hold
 1. If another variety of my lot's species grew within the isolation distance and bloomed at the same
@@ -20,7 +14,8 @@
    checked.
 6. No lot is flagged without a cause in its own planting or an ancestor's.
 7. If two plantings would be flagged whatever dates I filled their blanks with, they and their
-   descendants carry the flag now.
+   descendants carry the flag now. The one exception is a planting with no dates beside one that
+   bloomed from 0000-01-01 to 9999-12-31: both are unknown.
 8. No overlap is reported on a day that my records don't show both in flower.
 9. If my lot and all its ancestors have complete records that rule out a cross, with every parent
    listed and no loop, it's called clean, unless rule 11 or 12 says otherwise.
@@ -35,6 +30,7 @@
 - A planting at exactly the isolation distance is within it, and one shared day is an overlap.
 - An incomplete record puts in doubt the varieties that it might have crossed with. So one row with
   neither dates nor a location keeps every other variety of its species from being clean.
+- A species with no isolation distance doesn't put other species in doubt.
 - A flagged lot doesn't flag neighbors of its own variety.
 - A lot without parents is judged by its own planting.
 - A cell that can't be understood, a repeated lot or species, or a bloom that ends before it starts
