@@ -5,7 +5,8 @@ None.
 
 ## Rules that must always hold
 1. If another variety of my lot's species grew within the isolation distance and bloomed at the same
-   time, my lot is flagged.
+   time, my lot is flagged, unless it was bagged, or on each of those days one of the two was in a
+   cage that works.
 2. A flag reaches every descendant, however many generations down, and through any parent of a blend.
 3. The chain that I'm shown is real: each lot in it is a parent of the one before, and it ends at a
    suspect planting.
@@ -13,23 +14,29 @@ None.
 5. A lot that's listed as its own ancestor is reported as an error, and the other lots are still
    checked.
 6. No lot is flagged without a cause in its own planting or an ancestor's.
-7. If two plantings would be flagged whatever dates I filled their blanks with, they and their
-   descendants carry the flag now. The one exception is a planting with no dates beside one that
-   bloomed from 0000-01-01 to 9999-12-31: both are unknown.
+7. If a planting would be flagged by a neighbor whatever dates I filled their blanks with, given
+   their bags and cages, it and its descendants carry the flag now. The one exception is a planting
+   with no dates beside one that bloomed from 0000-01-01 to 9999-12-31: that's only a doubt.
 8. No overlap is reported on a day that my records don't show both in flower.
-9. If my lot and all its ancestors have complete records that rule out a cross, with every parent
-   listed and no loop, it's called clean, unless rule 11 or 12 says otherwise.
+9. If my lot and all its ancestors have complete records that rule out a cross, by dates, distance,
+   a bag or a cage, with every parent listed and no loop, it's called clean, unless rule 11 or 12
+   says otherwise.
 10. Every reason that I'm shown is true of my records, and names the right neighbor or parent.
 11. A lot that began to bloom before a parent had finished is never called clean, and nor are its
     descendants.
-12. Two unidentified plantings that could have crossed are never called clean, and nor are their
-    descendants.
+12. An unbagged, unidentified planting that could have crossed with another such, on a day when
+    neither was in a cage that works, is never called clean, and nor are its descendants.
 13. Which kind of apostrophe I type (`'`, `‘` or `’`) never changes a grade.
+14. A lot is never called clean if it or an ancestor was unbagged, and could have flowered near
+    another variety on a day when neither was in a cage that works.
+15. Bagging a lot changes no grade but its own and its descendants'.
+16. Recording a bag or a cage never makes any grade worse.
 
 ## Other rules
 - A planting at exactly the isolation distance is within it, and one shared day is an overlap.
 - An incomplete record puts in doubt the varieties that it might have crossed with. So one row with
-  neither dates nor a location keeps every other variety of its species from being clean.
+  neither dates nor a location keeps every other variety of its species from being clean, unless a
+  bag or a cage rules the cross out.
 - A species with no isolation distance doesn't put other species in doubt.
 - A flagged lot doesn't flag neighbors of its own variety.
 - A lot without parents is judged by its own planting.
@@ -51,7 +58,14 @@ None.
 - A lot gets a "began to bloom" line for each listed parent whose `bloom_end` is on or after its
   `bloom_start`. There's none if either date is blank, or if the parent is the lot itself.
 - Two unidentified plantings of one species never flag each other. If they could have crossed, each
-  gets just one "may have crossed" line about the other, whether or not there are blanks.
+  that isn't bagged gets just one "may have crossed" line about the other, whether or not there are
+  blanks.
+- A blank date could be any from 0000-01-01 to 9999-12-31, so a period that reaches that far covers
+  it as `yes` does.
+- `cage_works` counts even where the distance is blank. Cages don't count for a species that has no
+  row in the isolation file.
+- An empty period, as after a last `;`, makes a bad row. So does `yes` or `no` among periods.
+- The count of days on which neither was caged has no thousands separator.
 - `?` and `unknown` are one name only as a variety, and not as a lot, a parent or a species.
 - A lot's doubts are in this order: its loop, its blanks, unlisted parents, parents that hadn't
   finished, and then neighbors. Parents are in the order listed, and neighbors in the file's.
