@@ -244,7 +244,7 @@ pub proof fn clean_seed_has_possible_dates(assessment: Assessment, line: [LotId]
 }
 
 // An unidentified planting is never trusted to be like its neighbor, even another such. If seed is
-// called clean, the records show that every such pair in its past grew apart.
+// called clean, the records show that each such planting in its past was protected from the other.
 pub proof fn clean_seed_met_no_unidentified(assessment: Assessment, line: [LotId], other: LotId) {
   require is_lineage(assessment.collection.pedigree.parents, line),
     other < assessment.collection.lots.size
@@ -257,7 +257,7 @@ pub proof fn clean_seed_met_no_unidentified(assessment: Assessment, line: [LotId
   require ancestor.species.key == neighbor.species.key
   require ancestor.variety.key == unidentified or neighbor.variety.key == unidentified
 
-  claim pollen.were_apart(ancestor, neighbor, distance)
+  claim pollen.was_protected(ancestor, neighbor, distance)
 
   clean_seed_is_safe(assessment, line)
 }

@@ -151,7 +151,7 @@ pub spec fn is_cause(collection: Collection, id: LotId, risk: Risk, cause: Cause
       and not pollen.is_unidentified_pair(lot, lots[other])
     :both_unidentified(other) => other < lots.size
       and pollen.is_unidentified_pair(lot, lots[other])
-      and not pollen.were_apart(lot, lots[other], distance)
+      and not pollen.was_protected(lot, lots[other], distance)
   }
 }
 

@@ -1,6 +1,6 @@
 // Generated records, and the CSV files that a user would write for them. The values are few, so
 // that plots, blooms and names often coincide, but they're written in many ways.
-import ./examples { lots_file }
+import ./examples { header }
 
 // Four ways to write each name: they differ in case, in whether an accent is a character of its
 // own, in the kind of apostrophe, or in ways that can't be seen. Names that differ by an accent are
@@ -68,6 +68,17 @@ pub table Limit | millimeters: Int? {
 // Values from 11 up leave some cells blank. The rest leave none, so that clean lots are common too.
 pub type Gap = Int where 0 <= it <= 15
 
+// Most plantings have no bags, so that flags are still common.
+pub table Bag | is_used: Bool {
+  blank       | false
+  spaces      | false
+  no          | false
+  yes         | true
+}
+
+const yes_words: List<Text> = ["yes", "YES", " Yes ", "yes\u{200b}"]
+const no_words: List<Text> = ["no", "NO", " No ", "\u{feff}no"]
+
 pub data Row {
   parents: (Number?, Number?) = (none, none),
   species: Species = 0,
@@ -77,6 +88,7 @@ pub data Row {
   days: (Day, Day),
   gap: Gap,
   spelling: Spelling = 0,
+  bag: Bag = :blank,
 }
 
 // Each species has the limit in its place, and the isolation file has a spelling of its own.
@@ -125,9 +137,27 @@ fn Row.text(self, number: Int) -> Text {
   "{quoted(@lot_name(number))},{quoted(parents)},{@species_name()}, {@variety_name()}\u{a0},{location},{start},{end}"
 }
 
+fn Row.bagged_cell(self) -> Text {
+  match @bag {
+    :blank => ""
+    :spaces => "  "
+    :no => no_words[@spelling]
+    :yes => yes_words[@spelling]
+  }
+}
+
+// Adds a column to a file's lines, unless all its cells are empty.
+fn add_column(edit lines: List<Text>, name: Str, cells: [Text]) {
+  if cells.all(cell => cell.is_empty()) { return }
+  lines[0].add(",{name}")
+  for at, cell in cells { lines[at + 1].add(",{cell}") }
+}
+
 pub fn Draft.lots_text(self) -> Text {
-  lines = List.filled_by(@rows.size, number => @rows[number].text(number))
-  lots_file(lines.map(line => line[..]))
+  var lines: List<Text> = [header.trim()]
+  for number, row in @rows { lines.push(row.text(number)) }
+  add_column(edit lines, "bagged", @rows.map(row => row.bagged_cell()))
+  lines.join("\n")
 }
 
 pub fn Draft.isolation_text(self) -> Text {

@@ -508,3 +508,56 @@ test "a file that's missing or has mistakes is refused" with scenarios {
     }
   })
 }
+
+test "a bag protects a lot's own seed, but not its neighbor's, and clears no inherited flag"
+    with scenarios {
+  with_tool(() => {
+    write_file("isolation.csv", "species,distance_m\nsquash,800\n")
+    write_file(
+      "lots.csv",
+      """
+        lot,parents,species,variety,x_m,y_m,bloom_start,bloom_end,bagged
+        D,,squash,Delicata,0,0,2023-07-01,2023-07-31,yes
+        Z,,squash,Zucchini,10,0,2023-07-10,2023-08-10,no
+        D2,D,squash,Delicata,0,0,2024-07-01,2024-07-31,YES
+        Z2,Z,squash,Zucchini,10,0,2024-07-10,2024-08-10,Yes
+        D3,D2,squash,Delicata,0,0,2025-07-01,2025-07-31,
+
+        """,
+    )
+    expect run_command("lots.csv isolation.csv") == CommandResult {
+      exit_code: 1,
+      stdout: """
+        CLEAN    D  Delicata (squash) [bagged]
+        FLAGGED  Z  Zucchini (squash)
+          Z grew 10 m from D (Delicata), within 800 m; both bloomed 2023-07-10 to 2023-07-31
+        CLEAN    D2  Delicata (squash) [bagged]
+        FLAGGED  Z2  Zucchini (squash) [bagged]
+          inherits a flag: Z2 <- Z
+            Z grew 10 m from D (Delicata), within 800 m; both bloomed 2023-07-10 to 2023-07-31
+        CLEAN    D3  Delicata (squash)
+
+        5 lots: 0 error, 2 flagged, 0 unknown, 3 clean
+
+        """,
+    }
+  })
+}
+
+test "a bagged cell that isn't yes or no is refused" with scenarios {
+  with_tool(() => {
+    write_file("isolation.csv", "species,distance_m,cage_works\nsquash,800,yes\n")
+    write_file(
+      "lots.csv",
+      """
+        lot,parents,species,variety,x_m,y_m,bloom_start,bloom_end,bagged
+        A,,squash,Delicata,0,0,2024-07-01,2024-07-31,mostly
+
+        """,
+    )
+    expect run_command("lots.csv isolation.csv") == CommandResult {
+      exit_code: 2,
+      stderr: "seedcheck: lots.csv, line 2: bagged is \"mostly\", but should be yes or no\n",
+    }
+  })
+}

@@ -45,29 +45,31 @@ fn squared_gap(a: Row, b: Row) -> Int {
   (a.east() - b.east()).pow(2) + (a.north() - b.north()).pow(2)
 }
 
-fn Draft.may_have_shared_pollen(self, a: Row, b: Row) -> Bool {
+// Whether b's pollen may have reached a's seed.
+fn Draft.may_have_had_pollen(self, a: Row, b: Row) -> Bool {
   is_far = a.has_location()
     and b.has_location()
     and @limit(a) is some(limit)
     and F64(squared_gap(a, b)).sqrt() > F64(limit)
   days = List.filled_by(9, index => index + 1)
   a.species == b.species
+    and not a.bag.is_used
     and not is_far
     and days.any(day => a.may_bloom_on(day) and b.may_bloom_on(day))
 }
 
 fn Draft.may_have_crossed(self, a: Row, b: Row) -> Bool {
-  a.variety != b.variety and @may_have_shared_pollen(a, b)
+  a.variety != b.variety and @may_have_had_pollen(a, b)
 }
 
 fn Draft.is_unidentified_pair(self, number: Int, other: Int) -> Bool {
   number != other
     and @rows[number].variety == unidentified
     and @rows[other].variety == unidentified
-    and @may_have_shared_pollen(@rows[number], @rows[other])
+    and @may_have_had_pollen(@rows[number], @rows[other])
 }
 
-// Whether the two would be flagged whatever dates filled their blanks.
+// Whether b would flag a whatever dates filled their blanks.
 fn Draft.must_be_flagged(self, a: Row, b: Row) -> Bool {
   a.has_location()
     and b.has_location()
@@ -139,7 +141,8 @@ fn Draft.with_variety(self, number: Int) -> Text {
 }
 
 fn Draft.heading(self, number: Int) -> Text {
-  "{@expected_grade(number).pad_end(7)}  {@name(number)}  {@kind(number)}"
+  ending = if @rows[number].bag.is_used { " [bagged]" } else { "" }
+  "{@expected_grade(number).pad_end(7)}  {@name(number)}  {@kind(number)}{ending}"
 }
 
 fn Draft.flag_reasons(self, number: Int) -> List<Text> {

@@ -5,7 +5,8 @@ import ./records { Bloom, Days, Distance, Location, Lot, unidentified }
 // It's unresolved if the answer depends on something that wasn't recorded.
 pub type Exposure = ruled_out | unresolved | exposed
 
-// `distance` is the isolation distance of the lot's species, if it was given.
+// Whether the other planting's pollen could have reached this lot's seed. `distance` is the
+// isolation distance of the lot's species, if it was given.
 pub fn exposure(lot: Lot, other: Lot, distance: Distance?) -> Exposure {
   claim (result is :exposed) == was_exposed(lot, other, distance)
   claim (result is :ruled_out) == was_isolated(lot, other, distance)
@@ -14,7 +15,8 @@ pub fn exposure(lot: Lot, other: Lot, distance: Distance?) -> Exposure {
     return :ruled_out
   }
 
-  if lot.species.key != other.species.key { return :ruled_out }
+  // The other's bags don't help, since the rest of its flowers were open.
+  if lot.is_bagged or lot.species.key != other.species.key { return :ruled_out }
 
   // Two unidentified plantings may or may not be alike, but a planting is always like itself.
   is_same_name = lot.variety.key == other.variety.key
@@ -63,6 +65,7 @@ fn is_within(a: Location, b: Location, limit: Distance) -> Bool {
 
 pub spec fn was_exposed(lot: Lot, other: Lot, distance: Distance?) -> Bool {
   can_cross(lot, other)
+    and not lot.is_bagged
     and lot.location is some(here)
     and other.location is some(there)
     and distance is some(limit)
@@ -72,14 +75,20 @@ pub spec fn was_exposed(lot: Lot, other: Lot, distance: Distance?) -> Bool {
     }
 }
 
-// What was recorded is enough to show that the two didn't cross.
+// What was recorded is enough to show that the lot's seed wasn't crossed by the other planting.
 pub spec fn was_isolated(lot: Lot, other: Lot, distance: Distance?) -> Bool {
   not (can_cross(lot, other) or is_unidentified_pair(lot, other))
-    or were_apart(lot, other, distance)
+    or was_protected(lot, other, distance)
+}
+
+// The records show that none of the other's pollen reached the lot's seed, whatever their
+// varieties.
+pub spec fn was_protected(lot: Lot, other: Lot, distance: Distance?) -> Bool {
+  lot.is_bagged or were_apart(lot, other, distance)
 }
 
 // The records show that they bloomed at different times, or too far from each other.
-pub spec fn were_apart(lot: Lot, other: Lot, distance: Distance?) -> Bool {
+spec fn were_apart(lot: Lot, other: Lot, distance: Distance?) -> Bool {
   (lot.bloom.end is some(end) and other.bloom.start is some(other_start) and end < other_start)
     or (other.bloom.end is some(other_end) and lot.bloom.start is some(start) and other_end < start)
     or (lot.location is some(here)
@@ -120,8 +129,10 @@ pub proof fn sides_are_within_reach(a: Location, b: Location, limit: Distance) {
   claim -limit.units <= a.y.units - b.y.units <= limit.units
 }
 
-// Pollen goes both ways, so a cross is never blamed on just one of two lots.
+// Pollen goes both ways, so only a bag can spare just one of two lots.
 pub proof fn exposure_is_mutual(a: Lot, b: Lot, distance: Distance?) {
+  require a.is_bagged == b.is_bagged
+
   claim exposure(a, b, distance) == exposure(b, a, distance)
 }
 
@@ -180,6 +191,7 @@ pub proof fn blanks_invent_nothing(
 spec fn is_partial_record(record: Lot, truth: Lot) -> Bool {
   record.species == truth.species
     and record.variety == truth.variety
+    and record.is_bagged == truth.is_bagged
     and (record.location is none or record.location == truth.location)
     and keeps_dates(truth.bloom, record.bloom)
 }

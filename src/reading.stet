@@ -4,6 +4,7 @@ import time { Date }
 import unicode
 import ./records { Bloom, Distance, Location, Lot, Meters, Name, has_unique_names }
 import ./sheet { BadRow, Row }
+import ./spelling
 
 // Returns each isolation distance under its species' key.
 pub fn read_distances(text: Str) -> Map<Text, Distance> {
@@ -45,6 +46,7 @@ pub fn read_lots(text: Str) -> List<Lot> {
       variety: Name.of_variety(row.required("variety")),
       location: read_location(row),
       bloom: read_bloom(row),
+      is_bagged: read_yes_or_no(row, "bagged"),
     })
   })
 
@@ -86,6 +88,19 @@ fn refuse_repeat(edit lines: Map<Text, Int>, name: Name, row: Row) {
   }
 
   lines[name.key] = row.line()
+}
+
+fn read_yes_or_no(row: Row, column: Str) -> Bool {
+  cell = row.optional(column) else return false
+  yes_or_no(cell) else fail BadRow { message: "{column} is \"{cell}\", but should be yes or no" }
+}
+
+fn yes_or_no(cell: Str) -> Bool? {
+  match spelling.key(cell) {
+    "yes" => true
+    "no" => false
+    else => none
+  }
 }
 
 fn read_meters(row: Row, column: Str) -> Meters? {

@@ -47,6 +47,7 @@ pub data Lot {
   variety: Name,
   location: Location?,
   bloom: Bloom,
+  is_bagged: Bool = false,  // all the seed came from flowers that were kept shut
 }
 
 pub spec fn has_unique_names(lots: [Lot]) -> Bool {

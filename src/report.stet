@@ -61,7 +61,13 @@ pub fn summary(grades: [Grade]) -> Text {
 
 fn heading(assessment: Assessment, id: LotId) -> Text {
   lot = assessment.collection.lots[id]
-  line("{assessment.grade(id).name.upper_ascii().pad_end(7)}  {lot.name.text}  {kind(lot)}")
+  grade = assessment.grade(id).name.upper_ascii()
+  line("{grade.pad_end(7)}  {lot.name.text}  {kind(lot)}{protection(lot)}")
+}
+
+// What the lot's row says, whether or not it helped.
+fn protection(lot: Lot) -> Str {
+  if lot.is_bagged { " [bagged]" } else { "" }
 }
 
 fn all_findings(collection: Collection, id: LotId, risk: Risk) -> Findings {

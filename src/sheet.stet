@@ -15,9 +15,10 @@ pub type Row { reader: read csv.Reader, names: [Text] }
 
 pub fn Row.line(self) -> Int { @reader.line }
 
-// Returns the cell without the spaces around it, or none if it's blank.
+// Returns the cell without the spaces around it, or none if it's blank or the file lacks the
+// column.
 pub fn Row.optional(self, column: Str) -> Text? {
-  at = @names.find_where(name => name == column) else panic("each_row has checked the header")
+  at = try @names.find_where(name => name == column)
   cell = unicode.trim(@reader.row[at])
   if spelling.looks_blank(cell) { none } else { cell }
 }
