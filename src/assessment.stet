@@ -1,7 +1,7 @@
 // Carries each risk from the lots that have a cause for it to all their descendants, and grades
 // every lot. Flags and doubts travel separately, so that neither can hide the other.
 import ./causes { Cause, Risk, has_cause, is_cause }
-import ./collection { Collection }
+import ./collection { Collection, listed_isolation }
 import ./lineage { comes_from, is_in_loop, is_lineage, is_loop }
 import ./pedigree { LotId }
 import ./pollen
@@ -205,9 +205,9 @@ pub proof fn crossed_seed_is_flagged(assessment: Assessment, line: [LotId], othe
     assessment.collection.lots.has(other)
 
   spec ancestor = assessment.collection.lots[line[line.size - 1]]
-  spec distance = assessment.collection.distances.get(ancestor.species.key)
+  spec isolation = listed_isolation(assessment.collection, ancestor)
 
-  require pollen.was_exposed(ancestor, other, distance)
+  require pollen.was_exposed(ancestor, other, isolation)
 
   claim assessment.carries(line[0], :flag)
   claim assessment.grade(line[0]) is :flagged | :error
@@ -252,12 +252,12 @@ pub proof fn clean_seed_met_no_unidentified(assessment: Assessment, line: [LotId
 
   spec ancestor = assessment.collection.lots[line[line.size - 1]]
   spec neighbor = assessment.collection.lots[other]
-  spec distance = assessment.collection.distances.get(ancestor.species.key)
+  spec isolation = listed_isolation(assessment.collection, ancestor)
 
   require ancestor.species.key == neighbor.species.key
   require ancestor.variety.key == unidentified or neighbor.variety.key == unidentified
 
-  claim pollen.was_protected(ancestor, neighbor, distance)
+  claim pollen.was_protected(ancestor, neighbor, isolation)
 
   clean_seed_is_safe(assessment, line)
 }
@@ -296,11 +296,11 @@ proof fn well_kept_means_no_cause(collection: Collection, id: LotId) {
 // planting.
 spec fn is_well_kept(collection: Collection, id: LotId) -> Bool {
   lot = collection.lots[id]
-  distance = collection.distances.get(lot.species.key)
+  isolation = listed_isolation(collection, lot)
   lot.location is not none
     and lot.bloom.start is not none
     and lot.bloom.end is not none
-    and distance is not none
+    and isolation.distance is not none
     and (every name in lot.parents {
       any parent in collection.lots {
         parent.name.key == name.key
@@ -314,7 +314,7 @@ spec fn is_well_kept(collection: Collection, id: LotId) -> Bool {
       }
     })
     and not is_in_loop(collection.pedigree.parents, id)
-    and every other in collection.lots { pollen.was_isolated(lot, other, distance) }
+    and every other in collection.lots { pollen.was_isolated(lot, other, isolation) }
 }
 
 // A lot that's listed as its own ancestor is an error, however long the loop is.

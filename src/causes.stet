@@ -1,5 +1,5 @@
 // Finds what's wrong with a lot's own planting and record. What it inherits isn't looked at here.
-import ./collection { Collection }
+import ./collection { Collection, listed_isolation }
 import ./lineage { is_in_loop }
 import ./pedigree { LotId }
 import ./pollen { Exposure }
@@ -67,7 +67,7 @@ fn doubt_causes(collection: Collection, id: LotId) -> List<Cause> {
   if lot.location is none { causes.push(:no_location) }
   if lot.bloom.start is none { causes.push(:no_bloom_start) }
   if lot.bloom.end is none { causes.push(:no_bloom_end) }
-  if collection.isolation_distance(lot) is none { causes.push(:no_isolation_distance) }
+  if collection.isolation(lot).distance is none { causes.push(:no_isolation_distance) }
 
   unlisted = lot.parents.filter(name => collection.find(name) is none)
   unfinished = collection.pedigree.parents[id].filter(
@@ -111,13 +111,13 @@ fn neighbors(collection: Collection, id: LotId, wanted: Exposure) -> List<LotId>
   }
 
   lot = collection.lots[id]
-  distance = collection.isolation_distance(lot)
+  isolation = collection.isolation(lot)
   candidates = collection.same_species(id)
 
   // With `filter` in place of this loop, the proof comes and goes as other code changes.
   var found = List<LotId>()
   for other in candidates {
-    if pollen.exposure(lot, collection.lots[other], distance) == wanted { found.push(other) }
+    if pollen.exposure(lot, collection.lots[other], isolation) == wanted { found.push(other) }
   }
 
   found
@@ -129,9 +129,9 @@ fn neighbors(collection: Collection, id: LotId, wanted: Exposure) -> List<LotId>
 pub spec fn is_cause(collection: Collection, id: LotId, risk: Risk, cause: Cause) -> Bool {
   lots = collection.lots
   lot = lots[id]
-  distance = collection.distances.get(lot.species.key)
+  isolation = listed_isolation(collection, lot)
   (risk is :flag) == (cause is :exposed_to(_) | :parent_of_other_variety(_)) and match cause {
-    :exposed_to(other) => other < lots.size and pollen.was_exposed(lot, lots[other], distance)
+    :exposed_to(other) => other < lots.size and pollen.was_exposed(lot, lots[other], isolation)
     :parent_of_other_variety(parent) => collection.pedigree.parents[id].has(parent)
       and (lots[parent].species.key != lot.species.key
         or lots[parent].variety.key != lot.variety.key)
@@ -139,19 +139,19 @@ pub spec fn is_cause(collection: Collection, id: LotId, risk: Risk, cause: Cause
     :no_location => lot.location is none
     :no_bloom_start => lot.bloom.start is none
     :no_bloom_end => lot.bloom.end is none
-    :no_isolation_distance => distance is none
+    :no_isolation_distance => isolation.distance is none
     :unlisted_parent(text) => any name in lot.parents {
       name.text == text and every other in lots { other.name.key != name.key }
     }
     :unfinished_parent(parent) =>
       collection.pedigree.parents[id].has(parent) and is_unfinished_parent(collection, id, parent)
     :maybe_exposed_to(other) => other < lots.size
-      and not pollen.was_exposed(lot, lots[other], distance)
-      and not pollen.was_isolated(lot, lots[other], distance)
+      and not pollen.was_exposed(lot, lots[other], isolation)
+      and not pollen.was_isolated(lot, lots[other], isolation)
       and not pollen.is_unidentified_pair(lot, lots[other])
     :both_unidentified(other) => other < lots.size
       and pollen.is_unidentified_pair(lot, lots[other])
-      and not pollen.was_protected(lot, lots[other], distance)
+      and not pollen.was_protected(lot, lots[other], isolation)
   }
 }
 
@@ -177,7 +177,7 @@ pub spec fn is_doubtful(collection: Collection, id: LotId) -> Bool {
     or lot.location is none
     or lot.bloom.start is none
     or lot.bloom.end is none
-    or not collection.distances.has(lot.species.key)
+    or listed_isolation(collection, lot).distance is none
     or (any name in lot.parents { collection.find(name) is none })
     or (any parent in collection.pedigree.parents[id] {
       is_unfinished_parent(collection, id, parent)
@@ -195,5 +195,5 @@ spec fn is_unfinished_parent(collection: Collection, id: LotId, parent: LotId) -
 
 spec fn has_exposure(collection: Collection, id: LotId, other: Int, wanted: Exposure) -> Bool {
   lot = collection.lots[id]
-  pollen.exposure(lot, collection.lots[other], collection.distances.get(lot.species.key)) == wanted
+  pollen.exposure(lot, collection.lots[other], listed_isolation(collection, lot)) == wanted
 }

@@ -1,11 +1,11 @@
 // All of a seed saver's records, with the lots linked to their parents.
 import ./pedigree { LotId, Pedigree }
-import ./records { Distance, Lot, Name, has_unique_names }
+import ./records { Isolation, Lot, Name, has_unique_names }
 
 pub type Collection {
   pub readonly lots: List<Lot>,
   pub readonly pedigree: Pedigree,
-  pub readonly distances: Map<Text, Distance>,  // by the species' key
+  pub readonly isolations: Map<Text, Isolation>,  // by the species' key
   ids: Map<Text, LotId>,
   by_species: Map<Text, List<LotId>>,
 }
@@ -16,14 +16,14 @@ pub type Collection {
   // The pedigree has exactly the listed parents that are in the records.
   claim every id, lot in @lots { @pedigree.parents[id] == known_parents(lot, @ids) }
 
-pub fn Collection.new(take lots: List<Lot>, take distances: Map<Text, Distance>) -> Collection {
+pub fn Collection.new(take lots: List<Lot>, take isolations: Map<Text, Isolation>) -> Collection {
   proved require has_unique_names(lots)
-  claim result.lots == old lots and result.distances == old distances
+  claim result.lots == old lots and result.isolations == old isolations
 
   ids = index_names(lots)
   by_species = index_species(lots)
   parents = lots.map(lot => known_parents(lot, ids))
-  Collection { lots, pedigree: Pedigree(parents), distances, ids, by_species }
+  Collection { lots, pedigree: Pedigree(parents), isolations, ids, by_species }
 }
 
 pub fn Collection.find(self, name: Name) -> LotId? {
@@ -35,14 +35,19 @@ pub fn Collection.find(self, name: Name) -> LotId? {
   @ids.get(name.key)
 }
 
-pub fn Collection.isolation_distance(self, lot: Lot) -> Distance? {
-  claim every species, distance in @distances {
-    if species == lot.species.key { result == distance }
+pub fn Collection.isolation(self, lot: Lot) -> Isolation {
+  claim result == listed_isolation(self, lot)
+
+  @isolations.get(lot.species.key) else Isolation {}
+}
+
+// A species that isn't listed has no distance, and its cages don't count.
+pub spec fn listed_isolation(collection: Collection, lot: Lot) -> Isolation {
+  if collection.isolations.has(lot.species.key) {
+    collection.isolations[lot.species.key]
+  } else {
+    Isolation { distance: none, cage_works: false }
   }
-
-  claim (result is none) == not @distances.has(lot.species.key)
-
-  @distances.get(lot.species.key)
 }
 
 // The lots of this one's species, including itself.

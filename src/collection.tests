@@ -13,6 +13,6 @@ test "parents are found whatever their case, and wherever they're listed" {
 test "a species is the same whatever its case" {
   collection = collection_of(["A,,bean,Pinto,,,,", "B,,kale,Nero,,,,", "C,,BEAN,Navy,,,,"])
   expect collection.same_species(2) == [0, 2]
-  expect collection.isolation_distance(collection.lots[2]) == 6
-  expect collection.isolation_distance(collection.lots[1]) is none
+  expect collection.isolation(collection.lots[2]).distance == 6
+  expect collection.isolation(collection.lots[1]).distance is none
 }

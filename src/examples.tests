@@ -8,5 +8,5 @@ pub const isolation = "species,distance_m\nsquash,800\nbean,6\n"
 pub fn lots_file(rows: [Str]) -> Text { header + rows.join("\n") }
 
 pub fn collection_of(rows: [Str]) -> Collection {
-  Collection(reading.read_lots(lots_file(rows)), reading.read_distances(isolation))
+  Collection(reading.read_lots(lots_file(rows)), reading.read_isolations(isolation))
 }

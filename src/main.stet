@@ -42,8 +42,8 @@ fn complain(message: Str) {
 
 fn run(options: Options) -> u8 {
   lots = load(options.lots, reading.read_lots)
-  distances = load(options.isolation, reading.read_distances)
-  assessment = assess(Collection(lots, distances))
+  isolations = load(options.isolation, reading.read_isolations)
+  assessment = assess(Collection(lots, isolations))
   if options.lot is some(name) { print_one(assessment, name) } else { print_all(assessment) }
 }
 

@@ -332,7 +332,10 @@ fn Reader.check_history(edit self, number: Int) {
 
 fn assess_draft(draft: Draft) -> Assessment {
   assess(
-    Collection(reading.read_lots(draft.lots_text()), reading.read_distances(draft.isolation_text()))
+    Collection(
+      reading.read_lots(draft.lots_text()),
+      reading.read_isolations(draft.isolation_text()),
+    )
   )
 }
 
@@ -538,7 +541,7 @@ test "a damaged file is refused or reported, with no crash or hang" (position: u
     return
   }
 
-  assessment = assess(Collection(lots, reading.read_distances(isolation)))
+  assessment = assess(Collection(lots, reading.read_isolations(isolation)))
   for id in 0..assessment.collection.lots.size {
     expect not report.entry(assessment, id).is_empty()
   }

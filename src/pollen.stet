@@ -1,15 +1,15 @@
 // Decides whether pollen could have carried between two plantings.
 import time { Date }
-import ./records { Bloom, Days, Distance, Location, Lot, unidentified }
+import ./records { Bloom, Days, Distance, Isolation, Location, Lot, unidentified }
 
 // It's unresolved if the answer depends on something that wasn't recorded.
 pub type Exposure = ruled_out | unresolved | exposed
 
-// Whether the other planting's pollen could have reached this lot's seed. `distance` is the
-// isolation distance of the lot's species, if it was given.
-pub fn exposure(lot: Lot, other: Lot, distance: Distance?) -> Exposure {
-  claim (result is :exposed) == was_exposed(lot, other, distance)
-  claim (result is :ruled_out) == was_isolated(lot, other, distance)
+// Whether the other planting's pollen could have reached this lot's seed. `isolation` is that of
+// the lot's species.
+pub fn exposure(lot: Lot, other: Lot, isolation: Isolation) -> Exposure {
+  claim (result is :exposed) == was_exposed(lot, other, isolation)
+  claim (result is :ruled_out) == was_isolated(lot, other, isolation)
 
   if ends_before(lot.bloom, other.bloom) or ends_before(other.bloom, lot.bloom) {
     return :ruled_out
@@ -25,7 +25,7 @@ pub fn exposure(lot: Lot, other: Lot, distance: Distance?) -> Exposure {
   }
 
   (some(here), some(there), some(limit)) =
-    (lot.location, other.location, distance) else return :unresolved
+    (lot.location, other.location, isolation.distance) else return :unresolved
   if not is_within(here, there, limit) { return :ruled_out }
   if is_same_name or shared_days(lot.bloom, other.bloom) is none { :unresolved } else { :exposed }
 }
@@ -63,12 +63,12 @@ fn is_within(a: Location, b: Location, limit: Distance) -> Bool {
 
 // ## The rule, in the spec's terms
 
-pub spec fn was_exposed(lot: Lot, other: Lot, distance: Distance?) -> Bool {
+pub spec fn was_exposed(lot: Lot, other: Lot, isolation: Isolation) -> Bool {
   can_cross(lot, other)
     and not lot.is_bagged
     and lot.location is some(here)
     and other.location is some(there)
-    and distance is some(limit)
+    and isolation.distance is some(limit)
     and squared_gap(here, there) <= limit.units * limit.units
     and any day: Date {
       was_in_bloom(lot.bloom, day) and was_in_bloom(other.bloom, day)
@@ -76,24 +76,24 @@ pub spec fn was_exposed(lot: Lot, other: Lot, distance: Distance?) -> Bool {
 }
 
 // What was recorded is enough to show that the lot's seed wasn't crossed by the other planting.
-pub spec fn was_isolated(lot: Lot, other: Lot, distance: Distance?) -> Bool {
+pub spec fn was_isolated(lot: Lot, other: Lot, isolation: Isolation) -> Bool {
   not (can_cross(lot, other) or is_unidentified_pair(lot, other))
-    or was_protected(lot, other, distance)
+    or was_protected(lot, other, isolation)
 }
 
 // The records show that none of the other's pollen reached the lot's seed, whatever their
 // varieties.
-pub spec fn was_protected(lot: Lot, other: Lot, distance: Distance?) -> Bool {
-  lot.is_bagged or were_apart(lot, other, distance)
+pub spec fn was_protected(lot: Lot, other: Lot, isolation: Isolation) -> Bool {
+  lot.is_bagged or were_apart(lot, other, isolation)
 }
 
 // The records show that they bloomed at different times, or too far from each other.
-spec fn were_apart(lot: Lot, other: Lot, distance: Distance?) -> Bool {
+spec fn were_apart(lot: Lot, other: Lot, isolation: Isolation) -> Bool {
   (lot.bloom.end is some(end) and other.bloom.start is some(other_start) and end < other_start)
     or (other.bloom.end is some(other_end) and lot.bloom.start is some(start) and other_end < start)
     or (lot.location is some(here)
       and other.location is some(there)
-      and distance is some(limit)
+      and isolation.distance is some(limit)
       and squared_gap(here, there) > limit.units * limit.units)
 }
 
@@ -130,32 +130,33 @@ pub proof fn sides_are_within_reach(a: Location, b: Location, limit: Distance) {
 }
 
 // Pollen goes both ways, so only a bag can spare just one of two lots.
-pub proof fn exposure_is_mutual(a: Lot, b: Lot, distance: Distance?) {
+pub proof fn exposure_is_mutual(a: Lot, b: Lot, isolation: Isolation) {
   require a.is_bagged == b.is_bagged
 
-  claim exposure(a, b, distance) == exposure(b, a, distance)
+  claim exposure(a, b, isolation) == exposure(b, a, isolation)
 }
 
 // Leaving cells blank can't make a real exposure look ruled out.
 pub proof fn blanks_hide_nothing(
   lot: Lot,
   other: Lot,
-  distance: Distance,
+  isolation: Isolation,
   lot_record: Lot,
   other_record: Lot,
 ) {
   require is_partial_record(lot_record, lot), is_partial_record(other_record, other)
-  require exposure(lot, other, distance) is :exposed
+  require exposure(lot, other, isolation) is :exposed
 
-  claim exposure(lot_record, other_record, distance) is not :ruled_out
-  claim exposure(lot_record, other_record, none) is not :ruled_out
+  claim exposure(lot_record, other_record, isolation) is not :ruled_out
+  claim exposure(lot_record, other_record, Isolation { ..isolation, distance: none })
+    is not :ruled_out
 }
 
 // If two plantings would be exposed whatever dates filled their blanks, they're exposed already.
-pub proof fn blanks_hide_no_sure_cross(lot: Lot, other: Lot, distance: Distance?) {
+pub proof fn blanks_hide_no_sure_cross(lot: Lot, other: Lot, isolation: Isolation) {
   require every bloom: Bloom, other_bloom: Bloom {
     if fills_in(bloom, lot.bloom) and fills_in(other_bloom, other.bloom) {
-      was_exposed(Lot { ..lot, bloom }, Lot { ..other, bloom: other_bloom }, distance)
+      was_exposed(Lot { ..lot, bloom }, Lot { ..other, bloom: other_bloom }, isolation)
     }
   }
 
@@ -163,29 +164,29 @@ pub proof fn blanks_hide_no_sure_cross(lot: Lot, other: Lot, distance: Distance?
   require not (is_undated(lot.bloom) and spans_the_calendar(other.bloom))
   require not (is_undated(other.bloom) and spans_the_calendar(lot.bloom))
 
-  claim exposure(lot, other, distance) is :exposed
+  claim exposure(lot, other, isolation) is :exposed
 
   // The fillings that overlap least are the shortest, with an undated bloom at either end of time.
   spec early = Lot { ..lot, bloom: shortest(lot.bloom, earliest_day) }
   spec late = Lot { ..lot, bloom: shortest(lot.bloom, latest_day) }
   spec other_early = Lot { ..other, bloom: shortest(other.bloom, earliest_day) }
   spec other_late = Lot { ..other, bloom: shortest(other.bloom, latest_day) }
-  prove was_exposed(early, other_late, distance)  // So this lot didn't finish first.
-  prove was_exposed(late, other_early, distance)  // Nor did the other.
+  prove was_exposed(early, other_late, isolation)  // So this lot didn't finish first.
+  prove was_exposed(late, other_early, isolation)  // Nor did the other.
 }
 
 // An exposure never rests on a guess: it's still there whatever the blanks turn out to hold.
 pub proof fn blanks_invent_nothing(
   lot: Lot,
   other: Lot,
-  distance: Distance?,
+  isolation: Isolation,
   lot_record: Lot,
   other_record: Lot,
 ) {
   require is_partial_record(lot_record, lot), is_partial_record(other_record, other)
-  require exposure(lot_record, other_record, distance) is :exposed
+  require exposure(lot_record, other_record, isolation) is :exposed
 
-  claim exposure(lot, other, distance) is :exposed
+  claim exposure(lot, other, isolation) is :exposed
 }
 
 spec fn is_partial_record(record: Lot, truth: Lot) -> Bool {

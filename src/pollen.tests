@@ -1,5 +1,7 @@
 import ./records { Meters, Name }
 
+const five_meters = Isolation { distance: 5 }
+
 fn planting(variety: Str, location: Location?, start: Str, end: Str) -> Lot {
   Lot {
     name: Name(variety),
@@ -17,7 +19,7 @@ fn pinto() -> Lot { planting("Pinto", at(0, 0), "2025-07-10", "2025-07-20") }
 
 // Pinto's exposure to a navy bean, where the isolation distance is 5 m.
 fn to_navy(location: Location?, start: Str = "2025-07-01", end: Str = "2025-07-31") -> Exposure {
-  exposure(pinto(), planting("Navy", location, start, end), 5)
+  exposure(pinto(), planting("Navy", location, start, end), five_meters)
 }
 
 test "the isolation distance itself is too close, and a millimeter more isn't" {
@@ -40,13 +42,16 @@ test "a lone start or end is a day in flower" {
 
 test "a planting with no dates shares no known day, even with the longest bloom" {
   endless = planting("Navy", at(1, 1), "0000-01-01", "9999-12-31")
-  expect exposure(planting("Pinto", at(0, 0), "", ""), endless, 5) == :unresolved
+  expect exposure(planting("Pinto", at(0, 0), "", ""), endless, five_meters) == :unresolved
 }
 
 test "the same variety and other species are harmless" {
-  expect exposure(pinto(), Lot { ..pinto(), variety: Name("PINTO") }, 5) == :ruled_out
-  expect exposure(pinto(), Lot { ..pinto(), species: Name("Pea"), variety: Name("Alaska") }, 5)
-    == :ruled_out
+  expect exposure(pinto(), Lot { ..pinto(), variety: Name("PINTO") }, five_meters) == :ruled_out
+  expect exposure(
+    pinto(),
+    Lot { ..pinto(), species: Name("Pea"), variety: Name("Alaska") },
+    five_meters,
+  ) == :ruled_out
 }
 
 test "missing data leaves it unresolved, unless the rest rules a cross out" {
@@ -55,8 +60,9 @@ test "missing data leaves it unresolved, unless the rest rules a cross out" {
   expect to_navy(at(1, 1), "2025-07-09", "") == :unresolved
   expect to_navy(at(1, 1), "", "2025-07-21") == :unresolved
   expect to_navy(none, "2025-07-15", "") == :unresolved
-  expect exposure(pinto(), planting("Navy", at(0, 0), "2025-07-15", ""), none) == :unresolved
-  expect exposure(pinto(), planting("Navy", at(9000, 0), "2025-07-10", "2025-07-20"), none)
+  expect exposure(pinto(), planting("Navy", at(0, 0), "2025-07-15", ""), Isolation {})
+    == :unresolved
+  expect exposure(pinto(), planting("Navy", at(9000, 0), "2025-07-10", "2025-07-20"), Isolation {})
     == :unresolved
 
   expect to_navy(none, "2025-07-21", "") == :ruled_out

@@ -2,22 +2,28 @@
 // understood is always a mistake.
 import time { Date }
 import unicode
-import ./records { Bloom, Distance, Location, Lot, Meters, Name, has_unique_names }
+import ./records { Bloom, Distance, Isolation, Location, Lot, Meters, Name, has_unique_names }
 import ./sheet { BadRow, Row }
 import ./spelling
 
-// Returns each isolation distance under its species' key.
-pub fn read_distances(text: Str) -> Map<Text, Distance> {
-  var distances = Map<Text, Distance>(), lines = Map<Text, Int>()
+// Returns each row under its species' key.
+pub fn read_isolations(text: Str) -> Map<Text, Isolation> {
+  var isolations = Map<Text, Isolation>(), lines = Map<Text, Int>()
   sheet.each_row(text, ["species", "distance_m"], row => {
     species = Name(row.required("species"))
     refuse_repeat(edit lines, species, row)
-    meters = read_meters(row, "distance_m") else return
-    distances[species.key] = Distance.of(meters)
-      else fail BadRow { message: "distance_m is negative" }
+    isolations[species.key] = Isolation {
+      distance: read_distance(row),
+      cage_works: read_yes_or_no(row, "cage_works"),
+    }
   })
 
-  distances
+  isolations
+}
+
+fn read_distance(row: Row) -> Distance? {
+  meters = try read_meters(row, "distance_m")
+  Distance.of(meters) else fail BadRow { message: "distance_m is negative" }
 }
 
 pub fn read_lots(text: Str) -> List<Lot> {

@@ -7,7 +7,7 @@ fn lot_mistakes(rows: [Str]) -> List<Text> {
 }
 
 fn distance_mistakes(text: Str) -> List<Text> {
-  _ = read_distances(text) catch bad { return describe(bad) }
+  _ = read_isolations(text) catch bad { return describe(bad) }
   []
 }
 
@@ -16,11 +16,11 @@ fn describe(bad: BadSheet) -> List<Text> {
 }
 
 test "distances are read as a spreadsheet saves them" {
-  distances = read_distances(
+  distances = read_isolations(
     "\u{feff}Notes, Distance_M ,Species\r\n\"wind, mostly\",1600, Zea Mays \r\n,,\r\n,0.5,Pea\r\n"
   )
   expect distances.size == 2
-  expect distances["zea mays"] == 1600 and distances["pea"] == 0.5
+  expect distances["zea mays"].distance == 1600 and distances["pea"].distance == 0.5
 }
 
 // Each species as it's typed, and the key that it has to be filed under.
@@ -39,15 +39,28 @@ test "each species gets the distance on its own row" (lengths: [u32?; 4], is_rev
 
   if is_reversed { rows.reverse() }
 
-  distances = read_distances("distance_m,species\n" + rows.join(""))
-  expect distances.size == lengths.count(length => length is not none)
+  distances = read_isolations("distance_m,species\n" + rows.join(""))
+  expect distances.size == 4
   for at, (_, key) in spellings {
-    expect distances.get(key).map(distance => distance.units) == lengths[at].map(mm => Int(mm))
+    expect distances[key].distance.map(distance => distance.units) == lengths[at].map(mm => Int(mm))
   }
 }
 
-test "a blank distance is left out" {
-  expect read_distances("species,distance_m\npea,\n").is_empty()
+test "a blank distance is missing, and a missing cage_works column means no" {
+  expect read_isolations("species,distance_m\npea,\n")
+    == Map.of_pairs([("pea", Isolation { distance: none, cage_works: false })])
+}
+
+test "cage_works is read in any case, with or without a distance" {
+  (cell, cage_works) = each(("yes", true), (" YES", true), ("No", false), (" ", false))
+  isolations = read_isolations("species,Cage_Works,distance_m\npea,{cell},{each("3", "")}\n")
+  expect isolations["pea"].cage_works == cage_works
+}
+
+test "any other cage_works is a mistake, with or without a distance" {
+  cell = each("y", "true", "yes no", "2024-07-01")
+  expect distance_mistakes("species,distance_m,cage_works\npea,{each("3", "")},{cell}\n")
+    == ["2: cage_works is \"{cell}\", but should be yes or no"]
 }
 
 test "every mistake in the distances is listed with its line" {
@@ -125,7 +138,7 @@ test "blank rows and unnamed columns change nothing but the line numbers" (
   } else if is_row_bad {
     expect distance_mistakes(text) == ["{line_numbers[2]}: distance_m is negative"]
   } else {
-    expect read_distances(text) == read_distances(rows.join("\n"))
+    expect read_isolations(text) == read_isolations(rows.join("\n"))
   }
 }
 
@@ -183,7 +196,7 @@ test "a name is known by the words that can be seen, in every column" (pieces: L
     [lot] = read_lots(lots_file([row])) else panic("there's one")
     expect lot.name.key == seen and lot.species.key == seen and lot.variety.key == seen
     expect lot.parents.map(parent => parent.key) == [seen]
-    expect read_distances(distances).keys() == [seen]
+    expect read_isolations(distances).keys() == [seen]
   }
 }
 

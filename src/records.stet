@@ -7,6 +7,9 @@ import ./spelling
 pub type Meters = Decimal(3)
 pub type Distance = Meters where it >= 0
 
+// What keeps two varieties of a species from crossing. The distance may be missing.
+pub data Isolation { distance: Distance? = none, cage_works: Bool = false }
+
 // A name as it was written, and the key by which it's compared.
 pub data Name { text: Text, key: Text }
 

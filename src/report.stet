@@ -3,7 +3,7 @@ import printf
 import ./assessment { Assessment, Findings, Grade, are_findings_of }
 import ./causes { Cause, Risk, is_cause }
 import ./chains { Ancestry, is_chain }
-import ./collection { Collection }
+import ./collection { Collection, listed_isolation }
 import ./lineage { is_lineage }
 import ./pedigree { LotId }
 import ./pollen
@@ -144,13 +144,13 @@ fn explain(collection: Collection, id: LotId, cause: Cause) -> Text {
 }
 
 fn explain_exposure(collection: Collection, lot: Lot, other: Lot) -> Text {
-  proved require pollen.was_exposed(lot, other, collection.distances.get(lot.species.key))
+  proved require pollen.was_exposed(lot, other, listed_isolation(collection, lot))
   claim never panics
 
   (some(here), some(there), some(limit)) = (
     lot.location,
     other.location,
-    collection.isolation_distance(lot),
+    collection.isolation(lot).distance,
   ) else panic("an exposure has both locations and a distance")
   Days { first, last } =
     pollen.shared_days(lot.bloom, other.bloom) else panic("an exposure has a shared day")
