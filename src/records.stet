@@ -33,6 +33,10 @@ pub data Bloom { start: Date?, end: Date? } where is_in_order(start, end)
 // A run of days that includes both its ends.
 pub data Days { first: Date, last: Date }
 
+// Every day that a record can name.
+pub const all_days =
+  Days { first: Date { year: 0, month: 1, day: 1 }, last: Date { year: 9999, month: 12, day: 31 } }
+
 // The days on which the record shows the planting in flower. A lone start or end is one such day.
 pub fn Bloom.known_days(self) -> Days? {
   Days { first: try (@start else @end), last: try (@end else @start) }
