@@ -561,3 +561,22 @@ test "a bagged cell that isn't yes or no is refused" with scenarios {
     }
   })
 }
+
+test "a period that ends before it starts is refused" with scenarios {
+  with_tool(() => {
+    write_file("isolation.csv", "species,distance_m,cage_works\nsquash,800,yes\n")
+    write_file(
+      "lots.csv",
+      """
+        lot,parents,species,variety,x_m,y_m,bloom_start,bloom_end,caged
+        A,,squash,Delicata,0,0,2024-07-01,2024-07-31,2024-07-01;2024-07-20 to 2024-07-10
+
+        """,
+    )
+    expect run_command("lots.csv isolation.csv") == CommandResult {
+      exit_code: 2,
+      stderr: "seedcheck: lots.csv, line 2: "
+        + "caged has \"2024-07-20 to 2024-07-10\", which ends before it starts\n",
+    }
+  })
+}

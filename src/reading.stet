@@ -2,7 +2,8 @@
 // understood is always a mistake.
 import time { Date }
 import unicode
-import ./records { Bloom, Distance, Isolation, Location, Lot, Meters, Name, has_unique_names }
+import ./cages { Cage }
+import ./records { Bloom, Days, Distance, Isolation, Location, Lot, Meters, Name, has_unique_names }
 import ./sheet { BadRow, Row }
 import ./spelling
 
@@ -53,6 +54,7 @@ pub fn read_lots(text: Str) -> List<Lot> {
       location: read_location(row),
       bloom: read_bloom(row),
       is_bagged: read_yes_or_no(row, "bagged"),
+      cage: read_cage(row),
     })
   })
 
@@ -85,6 +87,39 @@ fn read_bloom(row: Row) -> Bloom {
   }
 
   Bloom { start, end }
+}
+
+fn read_cage(row: Row) -> Cage {
+  cell = row.optional("caged") else return Cage([])
+  if yes_or_no(cell) is some(is_caged) {
+    return if is_caged { Cage([records.all_days]) } else { Cage([]) }
+  }
+
+  var periods = List<Days>()
+  for part in cell.split(';') {
+    period = parse_period(part) else fail BadRow {
+      message: "caged is \"{cell}\", but should be yes, no or periods such as "
+        + "2026-07-01 to 2026-07-20; 2026-07-25",
+    }
+
+    if period.last < period.first {
+      fail BadRow { message: "caged has \"{unicode.trim(part)}\", which ends before it starts" }
+    }
+
+    periods.push(period)
+  }
+
+  Cage(periods)
+}
+
+fn parse_period(text: Str) -> Days? {
+  (first, last) = match unicode.words(text) {
+    [day] => (day, day)
+    [start, word, end] if spelling.key(word) == "to" => (start, end)
+    else => return none
+  }
+
+  Days { first: try Date.parse(first), last: try Date.parse(last) }
 }
 
 // `lines` has the line on which each name so far was first listed.

@@ -290,3 +290,48 @@ test "a note may have several lines and many commas, in any column" {
   expect read_lots("{names.join(",")}\n{cells.join(",")}\n")
     == read_lots(lots_file(["A,,bean,Pinto,0,0,2025-07-01,2025-07-31"]))
 }
+
+fn caged_file(cell: Str) -> Text { "{header.trim()},Caged\nA,,bean,Pinto,,,,,\"{cell}\"\n" }
+
+fn july(first: Int, last: Int) -> Days {
+  Days {
+    first: Date { year: 2024, month: 7, day: first },
+    last: Date { year: 2024, month: 7, day: last },
+  }
+}
+
+test "caged is yes, no or periods, in any case and with any spaces" {
+  expect read_lots(caged_file(each("yes", " YES ")))[0].cage == Cage([records.all_days])
+  expect read_lots(caged_file(each("", " ", "no", "No")))[0].cage == Cage([])
+
+  cell = each(
+    "2024-07-01 to 2024-07-20;2024-07-25",
+    "2024-07-25 to 2024-07-25 ;\n2024-07-01\u{a0}TO  2024-07-20",
+  )
+  expect read_lots(caged_file(cell))[0].cage == Cage([july(1, 20), july(25, 25)])
+}
+
+test "any other caged cell is a mistake" {
+  cell = each(
+    "mostly",
+    ";",
+    "2024-07-01;",
+    "2024-07-01;;2024-07-03",
+    "yes;2024-07-01",
+    "2024-02-30",
+    "2024-07-01 to",
+    "to 2024-07-20",
+    "2024-07-01to2024-07-20",
+    "2024-07-01 - 2024-07-20",
+    "2024-07-01 2024-07-20",
+    "2024-07-01, 2024-07-20",
+    "2024-07-01 to 2024-07-20 to 2024-07-25",
+  )
+  _ = read_lots(caged_file(cell)) catch bad {
+    hint = "yes, no or periods such as 2026-07-01 to 2026-07-20; 2026-07-25"
+    expect describe(bad) == ["2: caged is \"{cell}\", but should be {hint}"]
+    return
+  }
+
+  panic("{cell} was accepted")
+}

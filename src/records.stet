@@ -1,5 +1,6 @@
 // What a seed saver has written down.
 import time { Date }
+import ./cages { Cage }
 import ./spelling
 
 // Lengths are exact to the millimeter, so that rounding never decides whether two plots are too
@@ -34,8 +35,10 @@ pub data Bloom { start: Date?, end: Date? } where is_in_order(start, end)
 pub data Days { first: Date, last: Date }
 
 // Every day that a record can name.
-pub const all_days =
-  Days { first: Date { year: 0, month: 1, day: 1 }, last: Date { year: 9999, month: 12, day: 31 } }
+pub const all_days = Days {
+  first: Date { year: 0, month: 1, day: 1 },
+  last: Date { year: 9999, month: 12, day: 31 },
+}
 
 // The days on which the record shows the planting in flower. A lone start or end is one such day.
 pub fn Bloom.known_days(self) -> Days? {
@@ -55,6 +58,7 @@ pub data Lot {
   location: Location?,
   bloom: Bloom,
   is_bagged: Bool = false,  // all the seed came from flowers that were kept shut
+  cage: Cage = Cage([]),
 }
 
 pub spec fn has_unique_names(lots: [Lot]) -> Bool {

@@ -62,12 +62,17 @@ pub fn summary(grades: [Grade]) -> Text {
 fn heading(assessment: Assessment, id: LotId) -> Text {
   lot = assessment.collection.lots[id]
   grade = assessment.grade(id).name.upper_ascii()
-  line("{grade.pad_end(7)}  {lot.name.text}  {kind(lot)}{protection(lot)}")
+  line(
+    "{grade.pad_end(7)}  {lot.name.text}  {kind(lot)}{protection(lot.is_bagged, lot.cage.is_used())}"
+  )
 }
 
 // What the lot's row says, whether or not it helped.
-fn protection(lot: Lot) -> Str {
-  if lot.is_bagged { " [bagged]" } else { "" }
+table protection(is_bagged: Bool, is_caged: Bool) -> Str {
+  false | false => ""
+  true  | false => " [bagged]"
+  false | true  => " [caged]"
+  true  | true  => " [bagged, caged]"
 }
 
 fn all_findings(collection: Collection, id: LotId, risk: Risk) -> Findings {

@@ -1,5 +1,6 @@
 import ./assessment { assess }
-import ./examples { collection_of }
+import ./examples { collection_of, header, isolation }
+import ./reading
 
 fn first_entry(rows: [Str]) -> Text { entry(assess(collection_of(rows)), 0) }
 
@@ -88,4 +89,19 @@ test "a lot that's its own parent keeps its flag, but doesn't inherit from itsel
 test "a name can't fake a line or control the terminal" {
   expect first_entry(["\"A\nCLEAN\",,bean,\u{1b}[2J,0,0,2021-07-01,2021-07-31"])
     == "CLEAN    A\u{fffd}CLEAN  \u{fffd}[2J (bean)\n"
+}
+
+test "a heading ends with the bags and cages in its row, even if they didn't help" {
+  (cells, ending) = each(
+    ("no,no", ""),
+    ("yes,", " [bagged]"),
+    (",yes", " [caged]"),
+    (",1999-01-01", " [caged]"),
+    ("yes,yes", " [bagged, caged]"),
+  )
+  lots = reading.read_lots(
+    "{header.trim()},bagged,caged\nA,,bean,Pinto,0,0,2021-07-01,2021-07-31,{cells}"
+  )
+  expect entry(assess(Collection(lots, reading.read_isolations(isolation))), 0)
+    == "CLEAN    A  Pinto (bean){ending}\n"
 }
