@@ -40,6 +40,27 @@ const calendar: List<Text> = [
   "2025-01-01", "9999-12-30",
 ]
 
+// All of time, cut into those days and the gaps between them. A bloom includes a stretch if it runs
+// from day `from` to day `to`, where 0 is before any in the calendar, and 10 after any.
+pub table Stretch | from: Int | to: Int | first: Str   | last: Str {
+  before          | 0         | 1       | "0000-01-01" | "0999-12-30"
+  day_1           | 1         | 1       | "0999-12-31" | "0999-12-31"
+  after_1         | 1         | 2       | "1000-01-01" | "2023-12-30"
+  day_2           | 2         | 2       | "2023-12-31" | "2023-12-31"
+  day_3           | 3         | 3       | "2024-01-01" | "2024-01-01"
+  day_4           | 4         | 4       | "2024-01-02" | "2024-01-02"
+  after_4         | 4         | 5       | "2024-01-03" | "2024-02-28"
+  day_5           | 5         | 5       | "2024-02-29" | "2024-02-29"
+  day_6           | 6         | 6       | "2024-03-01" | "2024-03-01"
+  after_6         | 6         | 7       | "2024-03-02" | "2024-09-30"
+  day_7           | 7         | 7       | "2024-10-01" | "2024-10-01"
+  after_7         | 7         | 8       | "2024-10-02" | "2024-12-31"
+  day_8           | 8         | 8       | "2025-01-01" | "2025-01-01"
+  after_8         | 8         | 9       | "2025-01-02" | "9999-12-29"
+  day_9           | 9         | 9       | "9999-12-30" | "9999-12-30"
+  after_9         | 9         | 10      | "9999-12-31" | "9999-12-31"
+}
+
 pub type Day = Int where 1 <= it <= 9
 pub type Number = Int where 0 <= it <= 7
 pub type Species = Int where 0 <= it <= 2
@@ -76,6 +97,10 @@ pub table Bag | is_used: Bool {
   yes         | true
 }
 
+// A period runs from the earlier of two stretches to the later.
+pub type Caging = blank | no | yes | during(Periods)
+pub type Periods = List<(Stretch, Stretch)> where it.size > 0
+
 const yes_words: List<Text> = ["yes", "YES", " Yes ", "yes\u{200b}"]
 const no_words: List<Text> = ["no", "NO", " No ", "\u{feff}no"]
 
@@ -89,10 +114,17 @@ pub data Row {
   gap: Gap,
   spelling: Spelling = 0,
   bag: Bag = :blank,
+  caging: Caging = :blank,
 }
 
-// Each species has the limit in its place, and the isolation file has a spelling of its own.
-pub data Draft { rows: List<Row>, limits: [Limit; 3], spelling: Spelling = 0 }
+// Each species has the limit and the cage_works in its place, and the isolation file has a spelling
+// of its own.
+pub data Draft {
+  rows: List<Row>,
+  limits: [Limit; 3],
+  spelling: Spelling = 0,
+  cage_works: [Bool; 3] = [false; 3],
+}
 
 pub fn Row.parent_list(self) -> List<Int> {
   [@parents.0, @parents.1].filter_map(parent => parent.map(n => Int(n)))
@@ -146,6 +178,25 @@ fn Row.bagged_cell(self) -> Text {
   }
 }
 
+fn Row.caged_cell(self) -> Text {
+  match @caging {
+    :blank => ""
+    :no => no_words[@spelling]
+    :yes => yes_words[@spelling]
+    :during(periods) => periods
+      .map(((a, b)) => {
+        first = min(a.first, b.first)
+        last = max(a.last, b.last)
+        if first == last {
+          "{first}"
+        } else {
+          "{first} {["to", "TO", " To", "to"][@spelling]} {last}"
+        }
+      })
+      .join(if @spelling == 0 { ";" } else { " ; " })
+  }
+}
+
 // Adds a column to a file's lines, unless all its cells are empty.
 fn add_column(edit lines: List<Text>, name: Str, cells: [Text]) {
   if cells.all(cell => cell.is_empty()) { return }
@@ -157,15 +208,19 @@ pub fn Draft.lots_text(self) -> Text {
   var lines: List<Text> = [header.trim()]
   for number, row in @rows { lines.push(row.text(number)) }
   add_column(edit lines, "bagged", @rows.map(row => row.bagged_cell()))
+  add_column(edit lines, "caged", @rows.map(row => row.caged_cell()))
   lines.join("\n")
 }
 
 pub fn Draft.isolation_text(self) -> Text {
-  var text = "species,distance_m\n"
+  var lines: List<Text> = ["species,distance_m"]
   for species, limit in @limits {
     cell = limit.millimeters.map(millimeters => meters_text(millimeters)) else ""
-    text.add("{species_names[species][@spelling]},{cell}\n")
+    lines.push("{species_names[species][@spelling]},{cell}")
   }
 
-  text
+  no: Text = if @spelling == 0 { "" } else { no_words[@spelling] }
+  cells = @cage_works.map(works => if works { yes_words[@spelling] } else { no })
+  add_column(edit lines, "cage_works", cells)
+  lines.join("\n")
 }

@@ -580,3 +580,106 @@ test "a period that ends before it starts is refused" with scenarios {
     }
   })
 }
+
+test "one cage protects both plantings, and two can take turns" with scenarios {
+  with_tool(() => {
+    write_file("isolation.csv", "species,distance_m,cage_works\nsquash,800,yes\n")
+    write_file(
+      "lots.csv",
+      """
+        lot,parents,species,variety,x_m,y_m,bloom_start,bloom_end,caged
+        A,,squash,Delicata,0,0,2023-07-01,2023-07-31,Yes
+        B,,squash,Zucchini,10,0,2023-07-10,2023-08-10,no
+        A2,A,squash,Delicata,0,0,2024-07-01,2024-07-06,2024-07-05;2024-07-01 to 2024-07-01; 2024-07-03
+        B2,B,squash,Zucchini,10,0,2024-06-25,2024-07-30,2024-07-02;2024-07-04;2024-07-06 TO 2024-08-20
+
+        """,
+    )
+    expect run_command("lots.csv isolation.csv") == CommandResult {
+      exit_code: 0,
+      stdout: """
+        CLEAN    A  Delicata (squash) [caged]
+        CLEAN    B  Zucchini (squash)
+        CLEAN    A2  Delicata (squash) [caged]
+        CLEAN    B2  Zucchini (squash) [caged]
+
+        4 lots: 0 error, 0 flagged, 0 unknown, 4 clean
+
+        """,
+    }
+  })
+}
+
+test "a cage rules out a cross only if it covers whatever could fill the blanks" with scenarios {
+  with_tool(() => {
+    write_file("isolation.csv", "species,distance_m,cage_works\nsquash,800,yes\n")
+    write_file(
+      "lots.csv",
+      """
+        lot,parents,species,variety,x_m,y_m,bloom_start,bloom_end,bagged,caged
+        A,,squash,Delicata,0,0,2024-07-01,,,2024-07-01 to 2024-07-31
+        B,,squash,Zucchini,-500,0,2024-06-20,2024-07-31,,
+        C,,squash,Acorn,500,0,2024-06-20,2024-08-01,,
+        N,,squash,Crookneck,,,,,,yes
+        G,,squash,Pattypan,,,2023-07-01,2023-07-31,yes,
+        H,,squash,Acorn,0,0,2023-07-01,2023-07-31,,
+
+        """,
+    )
+    expect run_command("lots.csv isolation.csv") == CommandResult {
+      exit_code: 1,
+      stdout: """
+        UNKNOWN  A  Delicata (squash) [caged]
+          A has no date for the end of its bloom
+          A may have bloomed near C (Acorn): too little is recorded to tell
+        CLEAN    B  Zucchini (squash)
+        UNKNOWN  C  Acorn (squash)
+          C may have bloomed near A (Delicata): too little is recorded to tell
+        UNKNOWN  N  Crookneck (squash) [caged]
+          N has no location
+          N has no date for the start of its bloom
+          N has no date for the end of its bloom
+        UNKNOWN  G  Pattypan (squash) [bagged]
+          G has no location
+        UNKNOWN  H  Acorn (squash)
+          H may have bloomed near G (Pattypan): too little is recorded to tell
+
+        6 lots: 0 error, 0 flagged, 5 unknown, 1 clean
+
+        """,
+    }
+  })
+}
+
+test "bags and cages protect unidentified plantings, but not from a parent" with scenarios {
+  with_tool(() => {
+    write_file("isolation.csv", "species,distance_m,cage_works\nsquash,800,yes\n")
+    write_file(
+      "lots.csv",
+      """
+        lot,parents,species,variety,x_m,y_m,bloom_start,bloom_end,caged,bagged
+        U,,squash,unknown,0,0,2023-07-01,2023-07-31,,yes
+        V,,squash,?,10,0,2023-07-01,2023-07-31,,
+        W,,squash,?,0,0,2024-07-01,2024-07-31,2024-07-01 to 2024-07-15,
+        X,,squash,?,10,0,2024-07-01,2024-07-31,2024-07-16 to 2024-07-31,
+        Y,U,squash,Delicata,0,0,2025-07-01,2025-07-31,yes,yes
+
+        """,
+    )
+    expect run_command("lots.csv isolation.csv") == CommandResult {
+      exit_code: 1,
+      stdout: """
+        CLEAN    U  unknown (squash) [bagged]
+        UNKNOWN  V  ? (squash)
+          V may have crossed with U: the variety of neither is known
+        CLEAN    W  ? (squash) [caged]
+        CLEAN    X  ? (squash) [caged]
+        FLAGGED  Y  Delicata (squash) [bagged, caged]
+          Y was sown from U, which is unknown (squash)
+
+        5 lots: 0 error, 1 flagged, 1 unknown, 3 clean
+
+        """,
+    }
+  })
+}

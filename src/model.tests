@@ -5,7 +5,7 @@ import server/scenarios { CommandResult, run_command, write_file }
 import ./assessment { Assessment, assess }
 import ./collection { Collection }
 import ./drafts {
-  Day, Draft, Gap, Limit, Number, Row, Spelling, Variety, WholeMeters, date_text, lot_name,
+  Day, Draft, Gap, Limit, Number, Row, Spelling, Stretch, Variety, WholeMeters, date_text, lot_name,
   meters_text, unidentified,
 }
 import ./examples { isolation, lots_file }
@@ -38,6 +38,22 @@ fn Row.must_bloom_on(self, day: Int) -> Bool {
   @possible_blooms().all(((start, end)) => start <= day <= end)
 }
 
+fn Row.is_caged(self, stretch: Stretch) -> Bool {
+  match @caging {
+    :blank | :no => false
+    :yes => true
+    :during(periods) =>
+      periods.any(((a, b)) => min(Int(a), Int(b)) <= Int(stretch) <= max(Int(a), Int(b)))
+  }
+}
+
+// When neither was in a cage that works.
+fn Draft.open_stretches(self, a: Row, b: Row) -> List<Stretch> {
+  Stretch.all.filter(
+    stretch => not (@cage_works[a.species] and (a.is_caged(stretch) or b.is_caged(stretch)))
+  )
+}
+
 fn Draft.limit(self, row: Row) -> Int? { @limits[row.species].millimeters }
 
 // In square millimeters.
@@ -51,11 +67,12 @@ fn Draft.may_have_had_pollen(self, a: Row, b: Row) -> Bool {
     and b.has_location()
     and @limit(a) is some(limit)
     and F64(squared_gap(a, b)).sqrt() > F64(limit)
-  days = List.filled_by(9, index => index + 1)
   a.species == b.species
     and not a.bag.is_used
     and not is_far
-    and days.any(day => a.may_bloom_on(day) and b.may_bloom_on(day))
+    and @open_stretches(a, b).any(stretch => {
+      [stretch.from, stretch.to].all(day => a.may_bloom_on(day) and b.may_bloom_on(day))
+    })
 }
 
 fn Draft.may_have_crossed(self, a: Row, b: Row) -> Bool {
@@ -71,13 +88,17 @@ fn Draft.is_unidentified_pair(self, number: Int, other: Int) -> Bool {
 
 // Whether b would flag a whatever dates filled their blanks.
 fn Draft.must_be_flagged(self, a: Row, b: Row) -> Bool {
+  open = @open_stretches(a, b)
   a.has_location()
     and b.has_location()
     and @limit(a) is not none
     and @may_have_crossed(a, b)
     and a.possible_blooms().all(((start, end)) => {
-      b.possible_blooms()
-        .all(((other_start, other_end)) => start <= other_end and other_start <= end)
+      b.possible_blooms().all(((other_start, other_end)) => {
+        open.any(stretch => {
+          max(start, other_start) <= stretch.from and stretch.to <= min(end, other_end)
+        })
+      })
     })
 }
 
@@ -141,7 +162,10 @@ fn Draft.with_variety(self, number: Int) -> Text {
 }
 
 fn Draft.heading(self, number: Int) -> Text {
-  ending = if @rows[number].bag.is_used { " [bagged]" } else { "" }
+  var words = List<Text>()
+  if @rows[number].bag.is_used { words.push("bagged") }
+  if @rows[number].caging is :yes | :during(_) { words.push("caged") }
+  ending: Text = if words.is_empty() { "" } else { " [{words.join(", ")}]" }
   "{@expected_grade(number).pad_end(7)}  {@name(number)}  {@kind(number)}{ending}"
 }
 
@@ -370,7 +394,7 @@ fn well_kept(rows: [Row], limit: Limit, spelling: Spelling) -> Draft {
     tidy.push(Row { ..row, species: 1, parents: (parents.get(0), parents.get(1)) })
   }
 
-  Draft { rows: tidy, limits: [:far, limit, :zero], spelling }
+  Draft { rows: tidy, limits: [:far, limit, :zero], spelling, cage_works: [false, true, false] }
 }
 
 test "every line of a report matches the model, for well-kept pedigrees" (

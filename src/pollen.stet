@@ -1,6 +1,7 @@
 // Decides whether pollen could have carried between two plantings.
 import time { Date }
-import ./records { Bloom, Days, Distance, Isolation, Location, Lot, unidentified }
+import ./cages
+import ./records { Bloom, Days, Distance, Isolation, Location, Lot, all_days, unidentified }
 
 // It's unresolved if the answer depends on something that wasn't recorded.
 pub type Exposure = ruled_out | unresolved | exposed
@@ -24,10 +25,30 @@ pub fn exposure(lot: Lot, other: Lot, isolation: Isolation) -> Exposure {
     return :ruled_out
   }
 
-  (some(here), some(there), some(limit)) =
-    (lot.location, other.location, isolation.distance) else return :unresolved
-  if not is_within(here, there, limit) { return :ruled_out }
-  if is_same_name or shared_days(lot.bloom, other.bloom) is none { :unresolved } else { :exposed }
+  is_near = is_in_reach(lot.location, other.location, isolation.distance)
+  if is_near == false { return :ruled_out }
+
+  has_cage = isolation.cage_works and (lot.cage.is_used() or other.cage.is_used())
+  if has_cage and are_caged_throughout(lot, other, possible_days(lot.bloom, other.bloom)) {
+    return :ruled_out
+  }
+
+  if is_same_name or is_near is none { return :unresolved }
+  days = shared_days(lot.bloom, other.bloom) else return :unresolved
+  if has_cage and are_caged_throughout(lot, other, days) { :unresolved } else { :exposed }
+}
+
+// One cage protects both plantings, so they may take turns.
+fn are_caged_throughout(lot: Lot, other: Lot, days: Days) -> Bool {
+  cages.first_open_day(lot.cage, other.cage, days) is none
+}
+
+// The days on which both plantings could have been in flower, whatever fills their blanks.
+fn possible_days(a: Bloom, b: Bloom) -> Days {
+  Days {
+    first: max(a.start else all_days.first, b.start else all_days.first),
+    last: min(a.end else all_days.last, b.end else all_days.last),
+  }
 }
 
 // The days on which the records show both plantings in flower, if there are any.
@@ -47,6 +68,11 @@ pub fn shared_days(a: Bloom, b: Bloom) -> Days? {
 
 fn ends_before(first: Bloom, second: Bloom) -> Bool {
   not records.is_in_order(second.start, first.end)
+}
+
+// Returns none if too little is recorded to tell.
+fn is_in_reach(here: Location?, there: Location?, distance: Distance?) -> Bool? {
+  is_within(try here, try there, try distance)
 }
 
 fn is_within(a: Location, b: Location, limit: Distance) -> Bool {
@@ -71,7 +97,9 @@ pub spec fn was_exposed(lot: Lot, other: Lot, isolation: Isolation) -> Bool {
     and isolation.distance is some(limit)
     and squared_gap(here, there) <= limit.units * limit.units
     and any day: Date {
-      was_in_bloom(lot.bloom, day) and was_in_bloom(other.bloom, day)
+      was_in_bloom(lot.bloom, day)
+        and was_in_bloom(other.bloom, day)
+        and not was_caged(lot, other, isolation, day)
     }
 }
 
@@ -84,7 +112,16 @@ pub spec fn was_isolated(lot: Lot, other: Lot, isolation: Isolation) -> Bool {
 // The records show that none of the other's pollen reached the lot's seed, whatever their
 // varieties.
 pub spec fn was_protected(lot: Lot, other: Lot, isolation: Isolation) -> Bool {
-  lot.is_bagged or were_apart(lot, other, isolation)
+  lot.is_bagged or were_apart(lot, other, isolation) or every day: Date {
+    if could_bloom(lot.bloom, day) and could_bloom(other.bloom, day) {
+      was_caged(lot, other, isolation, day)
+    }
+  }
+}
+
+// On this day, one or the other was in a cage that works.
+spec fn was_caged(lot: Lot, other: Lot, isolation: Isolation, day: Date) -> Bool {
+  isolation.cage_works and (cages.covers(lot.cage, day) or cages.covers(other.cage, day))
 }
 
 // The records show that they bloomed at different times, or too far from each other.
@@ -113,6 +150,10 @@ spec fn was_in_bloom(bloom: Bloom, day: Date) -> Bool {
   bloom.start == day
     or bloom.end == day
     or (bloom.start is some(start) and bloom.end is some(end) and start <= day <= end)
+}
+
+spec fn could_bloom(bloom: Bloom, day: Date) -> Bool {
+  (if bloom.start is some(start) { start <= day }) and if bloom.end is some(end) { day <= end }
 }
 
 // In square millimeters.
@@ -193,6 +234,7 @@ spec fn is_partial_record(record: Lot, truth: Lot) -> Bool {
   record.species == truth.species
     and record.variety == truth.variety
     and record.is_bagged == truth.is_bagged
+    and record.cage == truth.cage
     and (record.location is none or record.location == truth.location)
     and keeps_dates(truth.bloom, record.bloom)
 }
