@@ -41,6 +41,18 @@ pub fn first_open_day(a: Cage, b: Cage, days: Days) -> Date? {
   Date.from_day_number(try first_open(a, b, days.first.day_number(), days.last.day_number()))
 }
 
+// Counts the days on which neither planting was caged.
+pub fn count_open_days(a: Cage, b: Cage, days: Days) -> Int {
+  last = days.last.day_number()
+  var day: Int = days.first.day_number(), count = 0
+  while first_open(a, b, day, last) is some(open) {
+    day = min(a.next_caged(open, last + 1), b.next_caged(open, last + 1))
+    count += day - open
+  }
+
+  count
+}
+
 fn first_open(a: Cage, b: Cage, first: Int, last: DayNumber) -> DayNumber? {
   var day = first, ours = a.count_ended_before(first), theirs = b.count_ended_before(first)
   while day <= last {
@@ -56,6 +68,12 @@ fn first_open(a: Cage, b: Cage, first: Int, last: DayNumber) -> DayNumber? {
   }
 
   none
+}
+
+// Returns the first caged day after one that was open, or `limit` if that's earlier.
+fn Cage.next_caged(self, open: Int, limit: Int) -> Int {
+  period = @periods.get(@count_ended_before(open)) else return limit
+  min(period.first, limit)
 }
 
 fn Cage.count_ended_before(self, day: Int) -> Size {

@@ -21,15 +21,18 @@ test "the open days are those that a day-by-day search finds" (
       open = days.first.through(days.last)
         .filter(day => not (a + b).any(period => period.first <= day <= period.last))
       expect first_open_day(Cage(a), Cage(b), days) == open.first()
+      expect count_open_days(Cage(a), Cage(b), days) == open.size
     }
   }
 }
 
 test "a period may reach either end of the calendar" {
   expect first_open_day(Cage([]), Cage([]), all_days) == all_days.first
+  expect count_open_days(Cage([]), Cage([]), all_days) == 3_652_425
   expect first_open_day(Cage([]), Cage([all_days]), all_days) is none
 
   before = Cage([Days { ..all_days, last: day_at(0) }])
   after = Cage([Days { ..all_days, first: day_at(2) }])
   expect first_open_day(before, after, all_days) == day_at(1)
+  expect count_open_days(before, after, all_days) == 1
 }

@@ -683,3 +683,74 @@ test "bags and cages protect unidentified plantings, but not from a parent" with
     }
   })
 }
+
+test "a flag says how many of its days the cages left open, and the first" with scenarios {
+  with_tool(() => {
+    write_file("isolation.csv", "species,distance_m,cage_works\nsquash,800,yes\n")
+    write_file(
+      "lots.csv",
+      """
+        lot,parents,species,variety,x_m,y_m,bloom_start,bloom_end,caged
+        A,,squash,Delicata,0,0,2024-07-01,2024-07-31,2024-07-12 to 2024-07-20;2024-06-25 to 2024-07-15
+        B,,squash,Zucchini,10,0,2024-07-01,2024-08-10,2024-07-25;2024-07-18 to 2024-07-19
+        C,,squash,Acorn,10,20,2024-08-05,2024-08-20,
+        A2,A,squash,Delicata,0,0,2025-07-01,2025-07-31,yes
+
+        """,
+    )
+    expect run_command("lots.csv isolation.csv") == CommandResult {
+      exit_code: 1,
+      stdout: """
+        FLAGGED  A  Delicata (squash) [caged]
+          A grew 10 m from B (Zucchini), within 800 m; both bloomed 2024-07-01 to 2024-07-31; neither was caged on 10 of those days, first on 2024-07-21
+        FLAGGED  B  Zucchini (squash) [caged]
+          B grew 10 m from A (Delicata), within 800 m; both bloomed 2024-07-01 to 2024-07-31; neither was caged on 10 of those days, first on 2024-07-21
+          B grew 20 m from C (Acorn), within 800 m; both bloomed 2024-08-05 to 2024-08-10
+        FLAGGED  C  Acorn (squash)
+          C grew 20 m from B (Zucchini), within 800 m; both bloomed 2024-08-05 to 2024-08-10
+        FLAGGED  A2  Delicata (squash) [caged]
+          inherits a flag: A2 <- A
+            A grew 10 m from B (Zucchini), within 800 m; both bloomed 2024-07-01 to 2024-07-31; neither was caged on 10 of those days, first on 2024-07-21
+
+        4 lots: 0 error, 4 flagged, 0 unknown, 0 clean
+
+        """,
+    }
+  })
+}
+
+test "a flag says that a cage didn't count, but a bag counts for every species" with scenarios {
+  with_tool(() => {
+    write_file("isolation.csv", "species,distance_m,cage_works\ncorn,1600,no\nbeet,1600,\n")
+    write_file(
+      "lots.csv",
+      """
+        lot,parents,species,variety,x_m,y_m,bloom_start,bloom_end,bagged,caged
+        A,,corn,Bantam,0,0,2024-07-01,2024-07-20,,yes
+        B,,corn,Hopi Blue,30,40,2024-07-10,2024-07-30,,
+        C,,beet,Chioggia,0,0,2024-06-01,2024-06-30,yes,2024-06-30
+        D,,beet,Detroit,5,0,2024-06-30,2024-07-15,,
+        E,,beet,Golden,10,0,2024-07-15,2024-07-31,,2024-07-16 to 2024-07-31
+
+        """,
+    )
+    expect run_command("lots.csv isolation.csv") == CommandResult {
+      exit_code: 1,
+      stdout: """
+        FLAGGED  A  Bantam (corn) [caged]
+          A grew 50 m from B (Hopi Blue), within 1600 m; both bloomed 2024-07-10 to 2024-07-20; a cage counts only where cage_works is yes
+        FLAGGED  B  Hopi Blue (corn)
+          B grew 50 m from A (Bantam), within 1600 m; both bloomed 2024-07-10 to 2024-07-20; a cage counts only where cage_works is yes
+        CLEAN    C  Chioggia (beet) [bagged, caged]
+        FLAGGED  D  Detroit (beet)
+          D grew 5 m from C (Chioggia), within 1600 m; both bloomed on 2024-06-30; a cage counts only where cage_works is yes
+          D grew 5 m from E (Golden), within 1600 m; both bloomed on 2024-07-15
+        FLAGGED  E  Golden (beet) [caged]
+          E grew 5 m from D (Detroit), within 1600 m; both bloomed on 2024-07-15
+
+        5 lots: 0 error, 4 flagged, 0 unknown, 1 clean
+
+        """,
+    }
+  })
+}

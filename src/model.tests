@@ -1,12 +1,13 @@
 // Compares the whole path from CSV text to report with a slow model that's written from the spec's
 // words.
 import shlex
+import time { Date }
 import server/scenarios { CommandResult, run_command, write_file }
 import ./assessment { Assessment, assess }
 import ./collection { Collection }
 import ./drafts {
-  Day, Draft, Gap, Limit, Number, Row, Spelling, Stretch, Variety, WholeMeters, date_text, lot_name,
-  meters_text, unidentified,
+  Caging, Day, Draft, Gap, Limit, Number, Row, Spelling, Stretch, Variety, WholeMeters, date_text,
+  lot_name, meters_text, unidentified,
 }
 import ./examples { isolation, lots_file }
 import ./main
@@ -189,10 +190,28 @@ fn Draft.flag_reasons(self, number: Int) -> List<Text> {
     limit = @limit(row) else panic("a flag needs a distance")
     reasons.push(
       "grew {meters_text(gap)} m from {@with_variety(at)}, within {meters_text(limit)} m; both bloomed {span}"
+        + @cage_ending(row, other)
     )
   }
 
   reasons
+}
+
+fn day_count(stretch: Stretch) -> Int {
+  (some(first), some(last)) =
+    (Date.parse(stretch.first), Date.parse(stretch.last)) else panic("both are dates")
+  last.day_number() - first.day_number() + 1
+}
+
+fn Draft.cage_ending(self, a: Row, b: Row) -> Text {
+  shared = Stretch.all.filter(stretch => {
+    [stretch.from, stretch.to].all(day => a.must_bloom_on(day) and b.must_bloom_on(day))
+  })
+
+  if not shared.any(stretch => a.is_caged(stretch) or b.is_caged(stretch)) { return "" }
+  if not @cage_works[a.species] { return "; a cage counts only where cage_works is yes" }
+  open = @open_stretches(a, b).filter(stretch => shared.has(stretch))
+  "; neither was caged on {open.sum(day_count)} of those days, first on {open[0].first}"
 }
 
 // The loop itself follows this. Any of the shortest will do, so it's checked by itself.
@@ -547,6 +566,34 @@ test "two unidentified plantings match the model, for all small blooms, near and
   for row in beans(unidentified, -4) {
     for other in beans(unidentified, x) {
       check_against_model(Draft { rows: [row, other], limits: [:six; 3] })
+    }
+  }
+}
+
+// In records that are drawn whole, few plantings are near enough for their cages to matter.
+test "two neighbors match the model, for any blooms, bags and cages" (
+  pairs: [(Row, Row); 8],
+  cage_works: Bool,
+) {
+  for (a, b) in pairs {
+    rows = [a, b].map(row => Row { ..row, parents: (none, none), species: 0 })
+    check_against_model(Draft { rows, limits: [:far; 3], cage_works: [cage_works; 3] })
+  }
+}
+
+test "two caged neighbors match the model, for all small blooms" {
+  set_time_limit(120s)
+  (ours, theirs): (Caging, Caging) = each(
+    (:yes, :blank),
+    (:during([(:day_2, :day_2), (:day_4, :day_4)]), :during([(:day_3, :day_3)])),
+    (:during([(:before, :day_2)]), :during([(:day_4, :after_9)])),
+    (:during([(:day_1, :day_3)]), :during([(:day_3, :day_9)])),
+  )
+  (variety, other_variety): (Variety, Variety) = each((0, 1), (unidentified, unidentified))
+  for row in beans(variety, 0) {
+    for other in beans(other_variety, 1) {
+      rows: List<Row> = [Row { ..row, caging: ours }, Row { ..other, caging: theirs }]
+      check_against_model(Draft { rows, limits: [:six; 3], cage_works: [true; 3] })
     }
   }
 }

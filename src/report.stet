@@ -1,6 +1,8 @@
 // Puts an assessment into words.
 import printf
+import time
 import ./assessment { Assessment, Findings, Grade, are_findings_of }
+import ./cages
 import ./causes { Cause, Risk, is_cause }
 import ./chains { Ancestry, is_chain }
 import ./collection { Collection, listed_isolation }
@@ -152,11 +154,9 @@ fn explain_exposure(collection: Collection, lot: Lot, other: Lot) -> Text {
   proved require pollen.was_exposed(lot, other, listed_isolation(collection, lot))
   claim never panics
 
-  (some(here), some(there), some(limit)) = (
-    lot.location,
-    other.location,
-    collection.isolation(lot).distance,
-  ) else panic("an exposure has both locations and a distance")
+  isolation = collection.isolation(lot)
+  (some(here), some(there), some(limit)) = (lot.location, other.location, isolation.distance)
+    else panic("an exposure has both locations and a distance")
   Days { first, last } =
     pollen.shared_days(lot.bloom, other.bloom) else panic("an exposure has a shared day")
 
@@ -164,6 +164,17 @@ fn explain_exposure(collection: Collection, lot: Lot, other: Lot) -> Text {
   days = if first == last { "on {first}" } else { "{first} to {last}" }
   "grew {gap_text(here, there)} m from {with_variety(other)}, "
     + "within {limit.text().without_trailing_zeros()} m; both bloomed {days}"
+    + explain_cages(lot, other, Days { first, last }, isolation.cage_works)
+}
+
+// Says why a cage didn't prevent the flag, if one covered any of the days that both bloomed.
+fn explain_cages(lot: Lot, other: Lot, days: Days, cage_works: Bool) -> Text {
+  open_days = cages.count_open_days(lot.cage, other.cage, days)
+  if open_days == time.days_between(days.first, days.last) + 1 { return "" }
+  if not cage_works { return "; a cage counts only where cage_works is yes" }
+
+  first = cages.first_open_day(lot.cage, other.cage, days) else panic("an exposure has an open day")
+  "; neither was caged on {open_days} of those days, first on {first}"
 }
 
 fn explain_early_start(lot: Lot, parent: Lot) -> Text {
