@@ -17,7 +17,7 @@ pub fn exposure(lot: Lot, other: Lot, isolation: Isolation) -> Exposure {
   }
 
   // The other's bags don't help, since the rest of its flowers were open.
-  if lot.is_bagged or lot.species.key != other.species.key { return :ruled_out }
+  if lot.is_bagged { return :ruled_out }
 
   // Two unidentified plantings may or may not be alike, but a planting is always like itself.
   is_same_name = lot.variety.key == other.variety.key
@@ -25,8 +25,9 @@ pub fn exposure(lot: Lot, other: Lot, isolation: Isolation) -> Exposure {
     return :ruled_out
   }
 
+  // The species comes late for speed, since the caller has usually matched it already.
   is_near = is_in_reach(lot.location, other.location, isolation.distance)
-  if is_near == false { return :ruled_out }
+  if is_near == false or lot.species.key != other.species.key { return :ruled_out }
 
   has_cage = isolation.cage_works and (lot.cage.is_used() or other.cage.is_used())
   if has_cage and are_caged_throughout(lot, other, possible_days(lot.bloom, other.bloom)) {
