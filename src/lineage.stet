@@ -80,3 +80,22 @@ pub spec fn never_rises(parents: [List<LotId>], ranks: [Int]) -> Bool {
     every parent in own { parent < ranks.size and ranks[parent] <= ranks[id] }
   }
 }
+
+// Every parent in the first pedigree is one in the second.
+pub spec fn keeps_links(parents: [List<LotId>], others: [List<LotId>]) -> Bool {
+  others.size == parents.size and every id, own in parents {
+    every parent in own { others[id].has(parent) }
+  }
+}
+
+pub proof fn descent_is_kept(parents: [List<LotId>], others: [List<LotId>], id: Int, source: Int) {
+  require keeps_links(parents, others)
+
+  claim if comes_from(parents, id, source) { comes_from(others, id, source) }
+
+  prove every line: Line {
+    if is_line_between(parents, line.lots, id, source) { comes_from(others, id, source) }
+  } by {
+    line_shows_descent(others, line.lots)
+  }
+}
