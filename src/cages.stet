@@ -31,11 +31,7 @@ fn outermost(periods: [Period]) -> List<Period> {
   claim every period in periods { has_period(result, period) }
 
   var kept = List<Period>()
-  for done, period in periods {
-    invariant is_rising(kept)
-    invariant every own in kept { periods[..done].has(own) }
-    invariant every earlier in periods[..done] { has_period(kept, earlier) }
-
+  for period in periods {
     if kept.last() is some(previous) and period.last <= previous.last { continue }
     kept.push(period)
   }
@@ -66,9 +62,7 @@ pub fn count_open_days(a: Cage, b: Cage, days: Days) -> Int {
   last = days.last.day_number()
   var day: Int = days.first.day_number(), count = 0
   while first_open(a, b, day, last) is some(open) {
-    invariant days.first.day_number() <= day <= last + 1
     invariant count == open_count(a, b, days.first.day_number(), day)
-    invariant 0 <= count <= day - days.first.day_number()
 
     shut = min(a.next_caged(open, last + 1), b.next_caged(open, last + 1))
     proof count_grows_by_run(a, b, days.first.day_number(), day, open, shut)
@@ -87,8 +81,6 @@ fn first_open(a: Cage, b: Cage, first: Int, last: DayNumber) -> DayNumber? {
 
   var day = first, ours = a.count_ended_before(first), theirs = b.count_ended_before(first)
   while day <= last {
-    invariant first <= day and ours <= a.periods.size and theirs <= b.periods.size
-    invariant every earlier in first..day { is_shut(a, b, earlier) }
     invariant every period in a.periods[..ours] { period.last < day }
     invariant every period in b.periods[..theirs] { period.last < day }
 

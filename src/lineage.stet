@@ -92,10 +92,4 @@ pub proof fn descent_is_kept(parents: [List<LotId>], others: [List<LotId>], id: 
   require keeps_links(parents, others)
 
   claim if comes_from(parents, id, source) { comes_from(others, id, source) }
-
-  prove every line: Line {
-    if is_line_between(parents, line.lots, id, source) { comes_from(others, id, source) }
-  } by {
-    line_shows_descent(others, line.lots)
-  }
 }

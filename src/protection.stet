@@ -164,6 +164,8 @@ proof fn descent_is_unchanged(before: Collection, after: Collection, id: Int, so
 
   parents_are_unchanged(before, after)
   lineage.descent_is_kept(before.pedigree.parents, after.pedigree.parents, id, source)
+
+  // And the other way, so that no ancestor is gained.
   lineage.descent_is_kept(after.pedigree.parents, before.pedigree.parents, id, source)
 }
 
@@ -175,8 +177,5 @@ proof fn parents_are_unchanged(before: Collection, after: Collection) {
 
   prove every child in 0..before.lots.size, parent in 0..before.lots.size {
     before.pedigree.parents[child].has(parent) == after.pedigree.parents[child].has(parent)
-  } by {
-    parents_are_as_listed(before, child, parent)
-    parents_are_as_listed(after, child, parent)
   }
 }
