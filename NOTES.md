@@ -1,7 +1,12 @@
 # Notes
 
 ## Open questions about the spec
-None.
+- Should a date that's worked out from `bloom_days` be able to raise a flag? The ticket says to "use
+  that" date, but `bloom_days` is only the most that a planting blooms, so the flag would report an
+  overlap that the records don't show, against rule 8. For now such an overlap stays a doubt.
+- Should a planting with no end still put its own descendants in doubt, if they grew beside it after
+  its `bloom_days` had run out? Rule 17 could be read to say no, but rule 4 says yes. For now they
+  inherit the doubt about its blank, and get no line about it as a neighbor.
 
 ## Rules that must always hold
 1. If another variety of my lot's species grew within the isolation distance and bloomed at the same
@@ -31,6 +36,9 @@ None.
     another variety on a day when neither was in a cage that works.
 15. Bagging a lot changes no grade but its own and its descendants'.
 16. Recording a bag or a cage never makes any grade worse.
+17. A planting with a start and no end never puts in doubt a neighbor that began to bloom after its
+    `bloom_days` had run out. Rule 4 still holds for its descendants.
+18. Where every planting has both its dates, `bloom_days` changes no grade.
 
 ## Other rules
 - A planting at exactly the isolation distance is within it, and one shared day is an overlap.
@@ -51,19 +59,22 @@ None.
   the header.
 - Lengths have at most three decimals, and a distance can't be negative. A blank distance, or just
   one of `x_m` and `y_m`, counts as missing.
-- A missing end of a bloom could be the day of its start or any later one, even in another year, and
-  a missing start the day of its end or any earlier one. An overlap that depends on which is a doubt.
+- A missing end of a bloom could be the day of its start or any later one, and a missing start the
+  day of its end or any earlier one, as far as `bloom_days` allows. Without that, it could even be in
+  another year. An overlap that depends on which is a doubt.
 - A pair that's flagged by a lone date gets no "may have bloomed" line. The blank is still reported,
   and inherited as a doubt.
 - A lot gets a "began to bloom" line for each listed parent whose `bloom_end` is on or after its
-  `bloom_start`. There's none if either date is blank, or if the parent is the lot itself.
+  `bloom_start`. There's none if either date is blank, whatever `bloom_days` says, or if the parent
+  is the lot itself.
 - Two unidentified plantings of one species never flag each other. If they could have crossed, each
   that isn't bagged gets just one "may have crossed" line about the other, whether or not there are
   blanks.
-- A blank date could be any from 0000-01-01 to 9999-12-31, so a period that reaches that far covers
-  it as `yes` does.
-- `cage_works` counts even where the distance is blank. Cages don't count for a species that has no
-  row in the isolation file.
+- A blank date is never before 0000-01-01 or after 9999-12-31, with or without `bloom_days`, so a
+  period that reaches that far covers it as `yes` does.
+- `cage_works` and `bloom_days` count even where the distance is blank. Cages don't count for a
+  species that has no row in the isolation file.
+- `bloom_days` may have leading zeros, and spaces around it. Its digits are 0 to 9 only.
 - An empty period, as after a last `;`, makes a bad row. So does `yes` or `no` among periods.
 - The count of days on which neither was caged has no thousands separator.
 - `?` and `unknown` are one name only as a variety, and not as a lot, a parent or a species.
