@@ -754,3 +754,22 @@ test "a flag says that a cage didn't count, but a bag counts for every species" 
     }
   })
 }
+
+test "a bloom_days of 0 is refused" with scenarios {
+  with_tool(() => {
+    write_file("isolation.csv", "species,distance_m,bloom_days\nbean,6,0\n")
+    write_file(
+      "lots.csv",
+      """
+        lot,parents,species,variety,x_m,y_m,bloom_start,bloom_end
+        A,,bean,Red,0,0,2024-07-01,2024-07-31
+
+        """,
+    )
+    expect run_command("lots.csv isolation.csv") == CommandResult {
+      exit_code: 2,
+      stderr: "seedcheck: isolation.csv, line 2: "
+        + "bloom_days is \"0\", but should be a whole number from 1 to 9999\n",
+    }
+  })
+}

@@ -3,7 +3,9 @@
 import time { Date }
 import unicode
 import ./cages { Cage }
-import ./records { Bloom, Days, Distance, Isolation, Location, Lot, Meters, Name, has_unique_names }
+import ./records {
+  Bloom, BloomDays, Days, Distance, Isolation, Location, Lot, Meters, Name, has_unique_names,
+}
 import ./sheet { BadRow, Row }
 import ./spelling
 
@@ -16,6 +18,7 @@ pub fn read_isolations(text: Str) -> Map<Text, Isolation> {
     isolations[species.key] = Isolation {
       distance: read_distance(row),
       cage_works: read_yes_or_no(row, "cage_works"),
+      bloom_days: read_bloom_days(row),
     }
   })
 
@@ -25,6 +28,12 @@ pub fn read_isolations(text: Str) -> Map<Text, Isolation> {
 fn read_distance(row: Row) -> Distance? {
   meters = try read_meters(row, "distance_m")
   Distance.of(meters) else fail BadRow { message: "distance_m is negative" }
+}
+
+fn read_bloom_days(row: Row) -> BloomDays? {
+  cell = try row.optional("bloom_days")
+  if cell.parse_digits(10) is some(number) and BloomDays.of(number) is some(days) { return days }
+  fail BadRow { message: "bloom_days is \"{cell}\", but should be a whole number from 1 to 9999" }
 }
 
 pub fn read_lots(text: Str) -> List<Lot> {

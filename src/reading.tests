@@ -63,6 +63,32 @@ test "any other cage_works is a mistake, with or without a distance" {
     == ["2: cage_works is \"{cell}\", but should be yes or no"]
 }
 
+test "bloom_days is read with or without a distance, and may be blank" {
+  (cell, bloom_days): (Str, BloomDays?) =
+    each(("1", 1), (" 60 ", 60), ("00060", 60), ("9999", 9999), ("", none), (" ", none))
+  isolations = read_isolations("species,Bloom_Days,distance_m\npea,{cell},{each("3", "")}\n")
+  expect isolations["pea"].bloom_days == bloom_days
+}
+
+test "any other bloom_days is a mistake, with or without a distance" {
+  cell = each(
+    "0",
+    "10000",
+    "99999999999999999999",
+    "-1",
+    "+60",
+    "60.0",
+    "6e1",
+    "6 0",
+    "1,000",
+    "1_000",
+    "60 days",
+    "٦٠",
+  )
+  expect distance_mistakes("species,distance_m,bloom_days\npea,{each("3", "")},\"{cell}\"\n")
+    == ["2: bloom_days is \"{cell}\", but should be a whole number from 1 to 9999"]
+}
+
 test "every mistake in the distances is listed with its line" {
   expect distance_mistakes("species,distance_m\npea,3\nPEA,4\n,5\nbean,-1\ncorn,far\nkale\n") == [
     "3: PEA is already listed on line 2",

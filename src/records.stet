@@ -8,8 +8,15 @@ import ./spelling
 pub type Meters = Decimal(3)
 pub type Distance = Meters where it >= 0
 
-// What keeps two varieties of a species from crossing. The distance may be missing.
-pub data Isolation { distance: Distance? = none, cage_works: Bool = false }
+// The most days that one planting of a species stays in flower, counting the first and the last.
+pub type BloomDays = Int where 1 <= it <= 9999
+
+// What keeps two varieties of a species from crossing. Either number may be missing.
+pub data Isolation {
+  distance: Distance? = none,
+  cage_works: Bool = false,
+  bloom_days: BloomDays? = none,
+}
 
 // A name as it was written, and the key by which it's compared.
 pub data Name { text: Text, key: Text }
