@@ -1,7 +1,7 @@
 // Decides whether pollen could have carried between two plantings.
-import time { Date }
+import time { Date, days_between }
 import ./cages
-import ./records { Bloom, Days, Distance, Isolation, Location, Lot, all_days, unidentified }
+import ./records { Bloom, BloomDays, Days, Distance, Isolation, Location, Lot, unidentified }
 
 // It's unresolved if the answer depends on something that wasn't recorded.
 pub type Exposure = ruled_out | unresolved | exposed
@@ -30,11 +30,14 @@ pub fn exposure(lot: Lot, other: Lot, isolation: Isolation) -> Exposure {
   if is_near == false or lot.species.key != other.species.key { return :ruled_out }
 
   has_cage = isolation.cage_works and (lot.cage.is_used() or other.cage.is_used())
-  if has_cage and are_caged_throughout(lot, other, possible_days(lot.bloom, other.bloom)) {
-    return :ruled_out
+  if has_cage or isolation.bloom_days is not none {
+    possible = possible_days(lot.bloom, other.bloom, isolation.bloom_days) else return :ruled_out
+    if has_cage and are_caged_throughout(lot, other, possible) { return :ruled_out }
   }
 
   if is_same_name or is_near is none { return :unresolved }
+
+  // A planting may not have used all its `bloom_days`, so only written dates can show an overlap.
   days = shared_days(lot.bloom, other.bloom) else return :unresolved
   if has_cage and are_caged_throughout(lot, other, days) { :unresolved } else { :exposed }
 }
@@ -44,12 +47,9 @@ fn are_caged_throughout(lot: Lot, other: Lot, days: Days) -> Bool {
   cages.first_open_day(lot.cage, other.cage, days) is none
 }
 
-// The days on which both plantings could have been in flower, whatever fills their blanks.
-fn possible_days(a: Bloom, b: Bloom) -> Days {
-  Days {
-    first: max(a.start else all_days.first, b.start else all_days.first),
-    last: min(a.end else all_days.last, b.end else all_days.last),
-  }
+// The days on which both plantings could have been in flower, if there are any.
+fn possible_days(a: Bloom, b: Bloom, bloom_days: BloomDays?) -> Days? {
+  overlap(a.possible_days(bloom_days), b.possible_days(bloom_days))
 }
 
 // The days on which the records show both plantings in flower, if there are any.
@@ -60,10 +60,12 @@ pub fn shared_days(a: Bloom, b: Bloom) -> Days? {
       == (was_in_bloom(a, day) and was_in_bloom(b, day))
   }
 
-  ours = try a.known_days()
-  theirs = try b.known_days()
-  first = max(ours.first, theirs.first)
-  last = min(ours.last, theirs.last)
+  overlap(try a.known_days(), try b.known_days())
+}
+
+fn overlap(a: Days, b: Days) -> Days? {
+  first = max(a.first, b.first)
+  last = min(a.last, b.last)
   if first <= last { Days { first, last } } else { none }
 }
 
@@ -114,7 +116,8 @@ pub spec fn was_isolated(lot: Lot, other: Lot, isolation: Isolation) -> Bool {
 // varieties.
 pub spec fn was_protected(lot: Lot, other: Lot, isolation: Isolation) -> Bool {
   lot.is_bagged or were_apart(lot, other, isolation) or every day: Date {
-    if could_bloom(lot.bloom, day) and could_bloom(other.bloom, day) {
+    if could_bloom(lot.bloom, isolation.bloom_days, day)
+        and could_bloom(other.bloom, isolation.bloom_days, day) {
       was_caged(lot, other, isolation, day)
     }
   }
@@ -153,8 +156,13 @@ spec fn was_in_bloom(bloom: Bloom, day: Date) -> Bool {
     or (bloom.start is some(start) and bloom.end is some(end) and start <= day <= end)
 }
 
-spec fn could_bloom(bloom: Bloom, day: Date) -> Bool {
-  (if bloom.start is some(start) { start <= day }) and if bloom.end is some(end) { day <= end }
+spec fn could_bloom(bloom: Bloom, bloom_days: BloomDays?, day: Date) -> Bool {
+  (if bloom.start is some(start) { start <= day })
+    and (if bloom.end is some(end) { day <= end })
+    and if bloom_days is some(most) {
+      (if bloom.start is some(start) and bloom.end is none { days_between(start, day) < most })
+        and if bloom.end is some(end) and bloom.start is none { days_between(day, end) < most }
+    }
 }
 
 // In square millimeters.
@@ -178,7 +186,8 @@ pub proof fn exposure_is_mutual(a: Lot, b: Lot, isolation: Isolation) {
   claim exposure(a, b, isolation) == exposure(b, a, isolation)
 }
 
-// Leaving cells blank can't make a real exposure look ruled out.
+// Leaving cells blank can't make a real exposure look ruled out, unless a planting that's left with
+// one date bloomed for longer than `bloom_days`.
 pub proof fn blanks_hide_nothing(
   lot: Lot,
   other: Lot,
@@ -187,6 +196,8 @@ pub proof fn blanks_hide_nothing(
   other_record: Lot,
 ) {
   require is_partial_record(lot_record, lot), is_partial_record(other_record, other)
+  require not is_cut_short(lot_record.bloom, lot.bloom, isolation.bloom_days)
+  require not is_cut_short(other_record.bloom, other.bloom, isolation.bloom_days)
   require exposure(lot, other, isolation) is :exposed
 
   claim exposure(lot_record, other_record, isolation) is not :ruled_out
@@ -238,6 +249,15 @@ spec fn is_partial_record(record: Lot, truth: Lot) -> Bool {
     and record.cage == truth.cage
     and (record.location is none or record.location == truth.location)
     and keeps_dates(truth.bloom, record.bloom)
+}
+
+// The record has just one date of a bloom that outlasted `bloom_days`.
+spec fn is_cut_short(record: Bloom, truth: Bloom, bloom_days: BloomDays?) -> Bool {
+  (record.start is none) != (record.end is none)
+    and truth.start is some(start)
+    and truth.end is some(end)
+    and bloom_days is some(most)
+    and days_between(start, end) + 1 > most
 }
 
 spec fn fills_in(bloom: Bloom, record: Bloom) -> Bool {

@@ -69,6 +69,35 @@ test "missing data leaves it unresolved, unless the rest rules a cross out" {
   expect to_navy(at(6, 0), "", "") == :ruled_out
 }
 
+// The exposure between two beans in one bed, each with its start and end.
+fn with_bloom_days(bloom_days: BloomDays, ours: (Str, Str), theirs: (Str, Str)) -> Exposure {
+  exposure(
+    planting("Pinto", at(0, 0), ours.0, ours.1),
+    planting("Navy", at(0, 0), theirs.0, theirs.1),
+    Isolation { ..five_meters, bloom_days },
+  )
+}
+
+test "a lone start and a lone end may meet halfway" {
+  expect with_bloom_days(60, ("2024-01-01", ""), ("", "2024-04-28")) == :unresolved
+  expect with_bloom_days(60, ("2024-01-01", ""), ("", "2024-04-29")) == :ruled_out
+}
+
+test "with a bloom_days of 1, a lone date is the whole bloom" {
+  lone = each(("2024-07-01", ""), ("", "2024-07-01"))
+  expect with_bloom_days(1, lone, ("2024-06-01", "2024-06-30")) == :ruled_out
+  expect with_bloom_days(1, lone, ("2024-07-01", "2024-07-01")) == :exposed
+  expect with_bloom_days(1, lone, ("2024-07-02", "2024-07-31")) == :ruled_out
+  expect with_bloom_days(1, lone, ("", "")) == :unresolved
+}
+
+test "the longest bloom_days runs for 27 years, or to either end of the calendar" {
+  expect with_bloom_days(9999, ("2000-01-01", ""), ("2027-05-17", "")) == :unresolved
+  expect with_bloom_days(9999, ("2000-01-01", ""), ("2027-05-18", "")) == :ruled_out
+  expect with_bloom_days(9999, ("9999-12-01", ""), ("9999-12-31", "")) == :unresolved
+  expect with_bloom_days(9999, ("", "0000-01-31"), ("", "0000-01-01")) == :unresolved
+}
+
 test "the largest coordinates don't overflow" {
   high = Meters.units(Int.max_value())
   low = Meters.units(Int.min_value())

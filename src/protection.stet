@@ -1,5 +1,5 @@
 // What bags and cages must never do to a grade. There's no code here, only claims.
-import time { Date }
+import time { Date, days_between }
 import ./assessment { Assessment, clean_seed_is_safe }
 import ./cages { covers }
 import ./causes { has_cause }
@@ -26,6 +26,10 @@ pub proof fn open_flowers_are_never_clean(
   require ancestor.species.key == other.species.key, ancestor.variety.key != other.variety.key
   require every lot in [ancestor, other] {
     (lot.bloom.start else day) <= day <= (lot.bloom.end else day)
+      and (if (lot.bloom.start is none or lot.bloom.end is none)
+          and listed?.bloom_days is some(most) {
+            days_between(lot.bloom.start else day, lot.bloom.end else day) < most
+          })
       and not (listed?.cage_works == true and covers(lot.cage, day))
   }
 

@@ -52,6 +52,22 @@ pub fn Bloom.known_days(self) -> Days? {
   Days { first: try (@start else @end), last: try (@end else @start) }
 }
 
+// The days on which the planting could have been in flower, whatever fills its blanks. Only a lone
+// start or end is limited by `bloom_days`.
+pub fn Bloom.possible_days(self, bloom_days: BloomDays?) -> Days {
+  match (@start, @end, bloom_days) {
+    (some(first), none, some(most)) => Days {
+      first,
+      last: first.plus_days(most - 1) else all_days.last,
+    }
+    (none, some(last), some(most)) => Days {
+      first: last.plus_days(1 - most) else all_days.first,
+      last,
+    }
+    else => Days { first: @start else all_days.first, last: @end else all_days.last }
+  }
+}
+
 pub fn is_in_order(first: Date?, second: Date?) -> Bool {
   if first is some(earlier) and second is some(later) { earlier <= later } else { true }
 }
