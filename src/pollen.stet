@@ -47,8 +47,9 @@ fn are_caged_throughout(lot: Lot, other: Lot, days: Days) -> Bool {
   cages.first_open_day(lot.cage, other.cage, days) is none
 }
 
-// The days on which both plantings could have been in flower, if there are any.
-fn possible_days(a: Bloom, b: Bloom, bloom_days: BloomDays?) -> Days? {
+// The days on which both plantings could have been in flower, if there are any. As a call,
+// this slows a bed of cages by a tenth.
+inline fn possible_days(a: Bloom, b: Bloom, bloom_days: BloomDays?) -> Days? {
   overlap(a.possible_days(bloom_days), b.possible_days(bloom_days))
 }
 
