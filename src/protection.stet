@@ -123,7 +123,7 @@ spec fn is_no_worse(before: Collection, after: Collection, id: LotId) -> Bool {
     }
 }
 
-spec fn has_same_risks(before: Collection, after: Collection, id: LotId) -> Bool {
+pub spec fn has_same_risks(before: Collection, after: Collection, id: LotId) -> Bool {
   has_cause(after, id, :flag) == has_cause(before, id, :flag)
     and has_cause(after, id, :doubt) == has_cause(before, id, :doubt)
 }
@@ -146,8 +146,15 @@ proof fn other_causes_stay(before: Collection, after: Collection, bagged: LotId,
   loop_is_unchanged(before, after, id)
 }
 
-proof fn loop_is_unchanged(before: Collection, after: Collection, id: LotId) {
-  require adds_protection(before, after), id < before.lots.size
+// The lots have the same names, and list the same parents.
+pub spec fn has_same_family(before: Collection, after: Collection) -> Bool {
+  after.lots.size == before.lots.size and every id, lot in before.lots {
+    after.lots[id].name == lot.name and after.lots[id].parents == lot.parents
+  }
+}
+
+pub proof fn loop_is_unchanged(before: Collection, after: Collection, id: LotId) {
+  require has_same_family(before, after), id < before.lots.size
 
   claim is_in_loop(before.pedigree.parents, id) == is_in_loop(after.pedigree.parents, id)
 
@@ -160,8 +167,8 @@ proof fn loop_is_unchanged(before: Collection, after: Collection, id: LotId) {
   }
 }
 
-proof fn descent_is_unchanged(before: Collection, after: Collection, id: Int, source: Int) {
-  require adds_protection(before, after)
+pub proof fn descent_is_unchanged(before: Collection, after: Collection, id: Int, source: Int) {
+  require has_same_family(before, after)
 
   claim comes_from(before.pedigree.parents, id, source)
     == comes_from(after.pedigree.parents, id, source)
@@ -173,8 +180,8 @@ proof fn descent_is_unchanged(before: Collection, after: Collection, id: Int, so
   lineage.descent_is_kept(after.pedigree.parents, before.pedigree.parents, id, source)
 }
 
-proof fn parents_are_unchanged(before: Collection, after: Collection) {
-  require adds_protection(before, after)
+pub proof fn parents_are_unchanged(before: Collection, after: Collection) {
+  require has_same_family(before, after)
 
   claim lineage.keeps_links(before.pedigree.parents, after.pedigree.parents)
   claim lineage.keeps_links(after.pedigree.parents, before.pedigree.parents)
