@@ -117,13 +117,17 @@ pub data Row {
   caging: Caging = :blank,
 }
 
-// Each species has the limit and the cage_works in its place, and the isolation file has a spelling
-// of its own.
+// The model goes through these days one by one. They're enough to span the calendar's recent ones.
+pub type BloomDays = Int where 1 <= it <= 400
+
+// Each species has the limit, the cage_works and the bloom_days in its place, and the isolation
+// file has a spelling of its own.
 pub data Draft {
   rows: List<Row>,
   limits: [Limit; 3],
   spelling: Spelling = 0,
   cage_works: [Bool; 3] = [false; 3],
+  bloom_days: [BloomDays?; 3] = [none; 3],
 }
 
 pub fn Row.parent_list(self) -> List<Int> {
@@ -222,5 +226,6 @@ pub fn Draft.isolation_text(self) -> Text {
   no: Text = if @spelling == 0 { "" } else { no_words[@spelling] }
   cells = @cage_works.map(works => if works { yes_words[@spelling] } else { no })
   add_column(edit lines, "cage_works", cells)
+  add_column(edit lines, "bloom_days", @bloom_days.map(most => most.map(days => "{days}") else ""))
   lines.join("\n")
 }

@@ -6,8 +6,8 @@ import server/scenarios { CommandResult, run_command, write_file }
 import ./assessment { Assessment, assess }
 import ./collection { Collection }
 import ./drafts {
-  Caging, Day, Draft, Gap, Limit, Number, Row, Spelling, Stretch, Variety, WholeMeters, date_text,
-  lot_name, meters_text, unidentified,
+  BloomDays, Caging, Day, Draft, Gap, Limit, Number, Row, Spelling, Stretch, Variety, WholeMeters,
+  date_text, lot_name, meters_text, unidentified,
 }
 import ./examples { isolation, lots_file }
 import ./main
@@ -62,6 +62,25 @@ fn squared_gap(a: Row, b: Row) -> Int {
   (a.east() - b.east()).pow(2) + (a.north() - b.north()).pow(2)
 }
 
+fn day_number(text: Str) -> Int { (Date.parse(text) else panic("it's a date")).day_number() }
+
+// The numbers of the days that bloom_days leaves to a planting with just one date.
+fn Draft.allowed_days(self, row: Row) -> List<Int>? {
+  most = try @bloom_days[row.species]
+  if row.has_start() == row.has_end() { return none }
+  (lone, step) = if row.has_start() { (row.start(), 1) } else { (row.end(), -1) }
+  number = day_number(date_text(lone))
+  List.filled_by(most, count => number + count * step)
+}
+
+// Whether bloom_days lets both plantings be in flower on one day of the stretch.
+fn Draft.allows_both(self, a: Row, b: Row, stretch: Stretch) -> Bool {
+  limited = [a, b].filter_map(row => @allowed_days(row))
+  if limited.is_empty() { return true }
+  (first, last) = (day_number(stretch.first), day_number(stretch.last))
+  limited[0].any(day => first <= day <= last and limited.all(days => days.has(day)))
+}
+
 // Whether b's pollen may have reached a's seed.
 fn Draft.may_have_had_pollen(self, a: Row, b: Row) -> Bool {
   is_far = a.has_location()
@@ -73,6 +92,7 @@ fn Draft.may_have_had_pollen(self, a: Row, b: Row) -> Bool {
     and not is_far
     and @open_stretches(a, b).any(stretch => {
       [stretch.from, stretch.to].all(day => a.may_bloom_on(day) and b.may_bloom_on(day))
+        and @allows_both(a, b, stretch)
     })
 }
 
@@ -197,11 +217,7 @@ fn Draft.flag_reasons(self, number: Int) -> List<Text> {
   reasons
 }
 
-fn day_count(stretch: Stretch) -> Int {
-  (some(first), some(last)) =
-    (Date.parse(stretch.first), Date.parse(stretch.last)) else panic("both are dates")
-  last.day_number() - first.day_number() + 1
-}
+fn day_count(stretch: Stretch) -> Int { day_number(stretch.last) - day_number(stretch.first) + 1 }
 
 fn Draft.cage_ending(self, a: Row, b: Row) -> Text {
   shared = Stretch.all.filter(stretch => {
@@ -574,10 +590,16 @@ test "two unidentified plantings match the model, for all small blooms, near and
 test "two neighbors match the model, for any blooms, bags and cages" (
   pairs: [(Row, Row); 8],
   cage_works: Bool,
+  bloom_days: BloomDays?,
 ) {
   for (a, b) in pairs {
     rows = [a, b].map(row => Row { ..row, parents: (none, none), species: 0 })
-    check_against_model(Draft { rows, limits: [:far; 3], cage_works: [cage_works; 3] })
+    check_against_model(Draft {
+      rows,
+      limits: [:far; 3],
+      cage_works: [cage_works; 3],
+      bloom_days: [bloom_days; 3],
+    })
   }
 }
 
@@ -594,6 +616,24 @@ test "two caged neighbors match the model, for all small blooms" {
     for other in beans(other_variety, 1) {
       rows: List<Row> = [Row { ..row, caging: ours }, Row { ..other, caging: theirs }]
       check_against_model(Draft { rows, limits: [:six; 3], cage_works: [true; 3] })
+    }
+  }
+}
+
+test "two neighbors match the model, for all small blooms and a short bloom_days" {
+  set_time_limit(120s)
+  most: BloomDays = each(1, 2)
+  caging: Caging = each(:blank, :during([(:day_2, :day_3)]))
+  (variety, other_variety): (Variety, Variety) = each((0, 1), (unidentified, unidentified))
+  for row in beans(variety, 0) {
+    for other in beans(other_variety, 1) {
+      rows: List<Row> = [Row { ..row, caging }, other]
+      check_against_model(Draft {
+        rows,
+        limits: [:six; 3],
+        cage_works: [true; 3],
+        bloom_days: [most, none, none],
+      })
     }
   }
 }
