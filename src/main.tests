@@ -496,6 +496,64 @@ test "two ditto marks don't hide the planting between them" with scenarios {
   })
 }
 
+fn refusal_for_quotes(file: Str, line: Int) -> CommandResult {
+  CommandResult {
+    exit_code: 2,
+    stderr: "seedcheck: {file}, line {line}: a quoted cell has both a comma and a line break: "
+      + "remove any stray quote marks, or put the cell on one line\n",
+  }
+}
+
+test "two ditto marks don't give a species the next one's distance" with scenarios {
+  with_tool(() => {
+    write_file(
+      "isolation.csv",
+      "species,source,distance_m\nbean,handbook,6\nsquash,\",800\nlettuce,\",3\n",
+    )
+    expect check([
+      "A,,squash,Delicata,0,0,2024-07-01,2024-07-31",
+      "B,,squash,Zucchini,20,0,2024-07-01,2024-07-31",
+    ]) == refusal_for_quotes("isolation.csv", 3)
+  })
+}
+
+test "stray quotes hide no planting, in a spaced or short row, or after the header or a note"
+    with scenarios {
+  spaced = """
+    garden, lot, parents, species, variety, x_m, y_m, bloom_start, bloom_end
+    home, A, , bean, Red, 0, 0, 2024-07-01, 2024-07-31
+    ", B, , bean, White, 2, 0, 2024-07-01, 2024-07-31
+    ", C, A, bean, Red, 0, 0, 2025-07-01, 2025-07-31
+
+    """
+  short = """
+    garden,lot,parents,species,variety,x_m,y_m,bloom_start,bloom_end,notes
+    home,A,,bean,Red,0,0,2024-07-01,2024-07-31,from a packet
+    ",B,,bean,White,2,0,2024-07-01,2024-07-31
+    ",C,A,bean,Red,0,0,2025-07-01,2025-07-31,good year
+
+    """
+  after_header = """
+    lot,parents,species,variety,x_m,y_m,bloom_start,bloom_end,"notes
+    B,,bean,White,2,0,2024-07-01,2024-07-31,pods 6"
+    A,,bean,Red,0,0,2024-07-01,2024-07-31,
+
+    """
+  after_note = """
+    lot,notes,garden,parents,species,variety,x_m,y_m,bloom_start,bloom_end
+    A,,home,,bean,Red,0,0,2024-07-01,2024-07-31
+    B,"a
+    b",",,bean,White,2,0,2024-07-01,2024-07-31
+    C,,",A,bean,Red,0,0,2025-07-01,2025-07-31
+
+    """
+  (text, line) = each((spaced, 3), (short, 3), (after_header, 1), (after_note, 3))
+  with_tool(() => {
+    write_file("lots.csv", text)
+    expect run_command("lots.csv isolation.csv") == refusal_for_quotes("lots.csv", line)
+  })
+}
+
 test "a file that's missing or has mistakes is refused" with scenarios {
   with_tool(() => {
     expect run_command("gone.csv isolation.csv")
