@@ -302,6 +302,101 @@ test "a file with two stray quotes is refused, or has a lot for each line" {
   }
 }
 
+// What may be typed in a column that's ignored.
+table Remark | typed: Str          | is_stray: Bool {
+  empty      | ""                  | false
+  commas     | "\"tall, early\""   | false
+  two_lines  | "\"wet\nthen dry\"" | false
+  ditto      | "\""                | true
+  opening    | "\"wet"             | true
+  closing    | "pods 6\""          | true
+}
+
+data TypedRow { garden: Remark, notes: Remark, is_spaced: Bool, is_short: Bool }
+type Place = first | second | last
+
+// A way to type a file of four rows, with two more columns. The last row is left plain, since
+// quotes that join every row to the header's end make a valid file with no rows (see NOTES.md).
+data Typing {
+  places: (Place, Place),
+  has_quote_in_header: Bool,
+  rows: [TypedRow; 3],
+  is_crlf: Bool,
+}
+
+fn Typing.cells(self, line: Str, garden: Str, notes: Str) -> List<Text> {
+  var cells = line.split(',').map(cell => copy cell)
+  for (place, cell) in [(@places.0, garden), (@places.1, notes)] {
+    match place {
+      :first => cells.insert(0, cell)
+      :second => cells.insert(1, cell)
+      :last => cells.push(cell)
+    }
+  }
+
+  cells
+}
+
+fn Typing.text(self, plain: [Str; 5]) -> Text {
+  var rows: List<List<Text>> = [
+    @cells(plain[0], "garden", if @has_quote_in_header { "\"notes" } else { "notes" }),
+  ]
+  for at, row in @rows {
+    line = plain[at + 1].replace(",", if row.is_spaced { ", " } else { "," })
+    var cells = @cells(line, row.garden.typed, row.notes.typed)
+    if row.is_short { _ = cells.pop() }
+    rows.push(cells)
+  }
+
+  rows.push(@cells(plain[4], "", ""))
+  rows.map(cells => cells.join(",")).join(if @is_crlf { "\r\n" } else { "\n" })
+}
+
+fn Typing.has_slip(self) -> Bool {
+  @has_quote_in_header
+    or @rows.any(row => row.is_short or row.garden.is_stray or row.notes.is_stray)
+}
+
+test "however a lots file is typed, every planting is read, or a slip stops the run" (
+  typings: [Typing; 100],
+) {
+  plain = [
+    header.trim(),
+    "A,,bean,Red,0,0,2024-07-01,2024-07-31",
+    "B,,bean,White,2,0,2024-07-01,",
+    "C,A,bean,Red,0,0,2025-07-01,2025-07-31",
+    "D,,pea,Snap,,,,",
+  ]
+  for typing in typings {
+    lots = read_lots(typing.text(plain)) catch _ {
+      expect typing.has_slip()
+      continue
+    }
+
+    expect lots == read_lots(plain.join("\n"))
+  }
+}
+
+test "however an isolation file is typed, every species is read, or a slip stops the run" (
+  typings: [Typing; 100],
+) {
+  plain = [
+    "species,distance_m,cage_works,bloom_days",
+    "corn,1600,no,14",
+    "squash,800,yes,",
+    "lettuce,3,,30",
+    "pea,6,,",
+  ]
+  for typing in typings {
+    isolations = read_isolations(typing.text(plain)) catch _ {
+      expect typing.has_slip()
+      continue
+    }
+
+    expect isolations == read_isolations(plain.join("\n"))
+  }
+}
+
 test "a note may have several lines and many commas, in any column" {
   note = each(
     "wet\nthen dry",
