@@ -7,6 +7,11 @@
 - Should a planting with no end still put its own descendants in doubt, if they grew beside it after
   its `bloom_days` had run out? Rule 17 could be read to say no, but rule 4 says yes. For now they
   inherit the doubt about its blank, and get no line about it as a neighbor.
+- Should two rows that stray quotes join end to end be refused? A quote that opens one row's last cell
+  and a ditto mark in the next row's first make a cell with a line break but no comma, which the
+  ticket's one rule allows. The joined row almost always has too many cells, and stops the run. But
+  if every row is joined to the header, the file can pass as having none, and two rows that are half
+  as long as the header can pass as one. Both are valid files by that rule, so for now they're read.
 
 ## Rules that must always hold
 1. If another variety of my lot's species grew within the isolation distance and bloomed at the same
@@ -39,6 +44,7 @@
 17. A planting with a start and no end never puts in doubt a neighbor that began to bloom after its
     `bloom_days` had run out. Rule 4 still holds for its descendants.
 18. Where every planting has both its dates, `bloom_days` changes no grade.
+19. No row is ever hidden inside a cell: it's read, or the run stops.
 
 ## Other rules
 - A planting at exactly the isolation distance is within it, and one shared day is an overlap.
@@ -52,9 +58,8 @@
   stops the run with no report. Each bad row of the first bad file is listed with its line, as far
   as the file is valid CSV.
 - Two columns with the same name stop the run, even if they'd be ignored. Unnamed ones don't.
-- A quoted cell may have several lines. But a lot's row stops the run if two of its lines each have
-  the commas of a whole row, not all followed by a space, since that's how ditto marks hide a
-  planting. A row that they hide in the isolation file shows as a missing distance.
+- A row with a cell that has both a comma and a line break gets just that message, even if it has the
+  wrong number of cells. If it's the header, no later row is listed.
 - A cell that has only spaces and invisible characters is blank. Blank rows are skipped, even above
   the header.
 - Lengths have at most three decimals, and a distance can't be negative. A blank distance, or just

@@ -489,10 +489,7 @@ test "two ditto marks don't hide the planting between them" with scenarios {
 
         """,
     )
-    expect run_command("lots.csv isolation.csv") == CommandResult {
-      exit_code: 2,
-      stderr: "seedcheck: lots.csv, line 3: a quote mark makes the next row part of this one\n",
-    }
+    expect run_command("lots.csv isolation.csv") == refusal_for_quotes("lots.csv", 3)
   })
 }
 

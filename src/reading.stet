@@ -44,11 +44,6 @@ pub fn read_lots(text: Str) -> List<Lot> {
   sheet.each_row(text, columns, row => {
     invariant has_unique_names(lots) and every lot in lots { lines.has(lot.name.key) }
 
-    // A planting that's lost would leave its neighbors looking clean.
-    if row.hides_other_rows() {
-      fail BadRow { message: "a quote mark makes the next row part of this one" }
-    }
-
     name = Name(row.required("lot"))
     if name.text.has(';') {
       fail BadRow { message: "a lot's name can't have a semicolon" }

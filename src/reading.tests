@@ -1,5 +1,5 @@
 import ./examples { header, lots_file }
-import ./sheet { BadSheet }
+import ./sheet { BadSheet, Mistake }
 
 fn lot_mistakes(rows: [Str]) -> List<Text> {
   _ = read_lots(lots_file(rows)) catch bad { return describe(bad) }
@@ -397,19 +397,57 @@ test "however an isolation file is typed, every species is read, or a slip stops
   }
 }
 
-test "a note may have several lines and many commas, in any column" {
-  note = each(
-    "wet\nthen dry",
-    "wet, cold\r\n\r\nthen 1,600 seeds\r\n",
-    "Traits:\nred, tall, early, sweet, hardy, flat, long, thin, waxy, and stringless",
-  )
-  column = each(0..=8)
+const quotes_message = "a quoted cell has both a comma and a line break: "
+  + "remove any stray quote marks, or put the cell on one line"
+
+fn file_with_note(note: Str, column: Int) -> Text {
   var names = header.trim().split(',').map(name => copy name), cells = copy plain_rows()[0]
   names.insert(column, "notes")
   _ = cells.pop()
   cells.insert(column, "\"{note}\"")
-  expect read_lots("{names.join(",")}\n{cells.join(",")}\n")
+  "{names.join(",")}\n{cells.join(",")}\n"
+}
+
+test "a note may have several lines or many commas, in any column" {
+  note = each(
+    "wet\nthen dry",
+    "wet and cold\r\n\r\nthen 1600 seeds\r\n",
+    "wet\rthen dry",
+    "red, tall, early, sweet, hardy, flat, long, thin, waxy, and stringless",
+    "12,14,9,11,13,12,10,15,8,9",
+  )
+  expect read_lots(file_with_note(note, each(0..=8)))
     == read_lots(lots_file(["A,,bean,Pinto,0,0,2025-07-01,2025-07-31"]))
+}
+
+test "a note can't have both a comma and a line break, in any column" {
+  note = each(
+    "wet, cold\r\n\r\nthen 1,600 seeds\r\n",
+    "Traits:\nred, tall, early, sweet, hardy, flat, long, thin, waxy, and stringless",
+    "wet, cold\rthen dry",
+    ",\n",
+  )
+  expect read_lots(file_with_note(note, each(0..=8))) fails BadSheet {
+    mistakes: [Mistake { line: 2, message: quotes_message }],
+  }
+}
+
+test "a row with such a cell is listed by its first line, among the other mistakes" {
+  expect distance_mistakes(
+    "species,distance_m,notes\npea,-3,\"a\nb\"\n\",6,\n\",8,\nkale,\"9,\n\"\ncorn,-1,\n"
+  )
+    == [
+      "2: distance_m is negative",
+      "4: {quotes_message}",
+      "6: {quotes_message}",
+      "8: distance_m is negative",
+    ]
+}
+
+test "a column's name may have commas or line breaks, but not both" {
+  expect distance_mistakes("species,distance_m,\"a,b\",\"c\nd\"\npea,3,\"e\nf\",\"g,h\"\n")
+    .is_empty()
+  expect distance_mistakes("\nspecies,\"distance_m\npea,3\"\nbean,6\n") == ["2: {quotes_message}"]
 }
 
 fn caged_file(cell: Str) -> Text { "{header.trim()},Caged\nA,,bean,Pinto,,,,,\"{cell}\"\n" }

@@ -27,19 +27,6 @@ pub fn Row.required(self, column: Str) -> Text {
   @optional(column) else fail BadRow { message: "{column} is blank" }
 }
 
-// Two stray quotes, such as ditto marks, are valid CSV, and make one cell of all that's between
-// them. That shows as several lines that each have the commas of a whole row. A real note can have
-// as many, but with a space after each.
-pub fn Row.hides_other_rows(self) -> Bool {
-  cells = @reader.row
-  whole_rows = cells.join(",").lines().count(line => {
-    commas = line.count(",")
-    commas >= cells.size - 1 and commas > line.count(", ")
-  })
-
-  whole_rows > 1
-}
-
 // Passes on each row that isn't blank. The header has to name all of `columns`, in any order and
 // any case, and may have others.
 pub fn each_row(text: Str, columns: [Str], handle: fn(Row) fails BadRow) {
@@ -49,6 +36,11 @@ pub fn each_row(text: Str, columns: [Str], handle: fn(Row) fails BadRow) {
     var reader = csv.reader(text, ',')
     names = read_header(edit reader, columns)
     while next_row(edit reader) {
+      if check_quotes(reader) is some(mistake) {
+        mistakes.push(mistake)
+        continue
+      }
+
       if reader.row.size != names.size {
         fail csv.ParseError { line: reader.line, kind: :wrong_cell_count }
       }
@@ -72,6 +64,8 @@ fn read_header(edit reader: csv.Reader, columns: [Str]) -> List<Text> {
     []
   }
 
+  if check_quotes(reader) is some(mistake) { fail BadSheet { mistakes: [mistake] } }
+
   named = names.filter(name => not name.is_empty())
   if Set.of(named).size < named.size {
     fail csv.ParseError { line: reader.line, kind: :duplicate_column }
@@ -84,6 +78,20 @@ fn read_header(edit reader: csv.Reader, columns: [Str]) -> List<Text> {
   }
 
   names
+}
+
+// Two stray quotes, such as ditto marks, are valid CSV, and make one cell of all that's between
+// them. No file can say whether they were meant, so any cell that could hold a row is a mistake.
+fn check_quotes(reader: csv.Reader) -> Mistake? {
+  if not reader.row.any(cell => cell.has(',') and (cell.has('\n') or cell.has('\r'))) {
+    return none
+  }
+
+  Mistake {
+    line: reader.line,
+    message: "a quoted cell has both a comma and a line break: "
+      + "remove any stray quote marks, or put the cell on one line",
+  }
 }
 
 // Moves to the next row that isn't blank, and says whether there is one.
