@@ -551,6 +551,19 @@ test "stray quotes hide no planting, in a spaced or short row, or after the head
   })
 }
 
+test "a file that turns to zeros in the middle of a note is refused" with scenarios {
+  with_tool(() => {
+    write_file(
+      "lots.csv",
+      "{header.trim()},notes\nA,,bean,Red,0,0,2024-07-01,2024-07-31,from a " + "\u{0}".repeat(12),
+    )
+    expect run_command("lots.csv isolation.csv") == CommandResult {
+      exit_code: 2,
+      stderr: "seedcheck: lots.csv, line 2: the file has a zero byte, so it's damaged or isn't UTF-8\n",
+    }
+  })
+}
+
 test "a file that's missing or has mistakes is refused" with scenarios {
   with_tool(() => {
     expect run_command("gone.csv isolation.csv")
