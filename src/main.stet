@@ -24,6 +24,14 @@ const exit_not_clean: u8 = 1
 const exit_bad_records: u8 = 2
 const exit_output_lost: u8 = 3
 
+// A file with a zero byte never gives a report.
+claim before io.with_stdout(_) {
+  every io.read_text returned text { not text.has(0) }
+}
+
+claim never uses files except [io.read_text]
+claim never uses Stdout except [io.with_stdout, cli.read, cli.report]
+
 // Why the records can't be checked, as lines for standard error.
 data Refusal { messages: List<Text> }
 

@@ -564,6 +564,34 @@ test "a file that turns to zeros in the middle of a note is refused" with scenar
   })
 }
 
+test "zeros anywhere in either file get just one message, with the line of the first" (
+  is_in_lots: Bool,
+  has_bad_row: Bool,
+  position: u8,
+  length: u8,
+) with scenarios {
+  lots = "{header.trim()},notes\nA,,bean,Red,0,0,,,\"wet\nthen dry\"\n\nB,A,bean,Red,,,,,tall\n"
+  distances = "source,species,distance_m\r\n\"a\rb\",bean,6\r\n,,\r\nhandbook,pea,3\r\n"
+  (file, whole): (Str, Str) = if is_in_lots {
+    ("lots.csv", lots)
+  } else {
+    ("isolation.csv", distances)
+  }
+
+  var damaged = concat([whole, if has_bad_row { "too,short\nunclosed,\"quote" } else { "" }])
+  first = Int(position) % damaged.size
+  for at in first..min(first + 1 + length, damaged.size) { damaged[at] = 0 }
+
+  line = damaged[..first].split('\n').count()
+  with_tool(() => {
+    write_file(file, damaged)
+    expect run_command("lots.csv isolation.csv") == CommandResult {
+      exit_code: 2,
+      stderr: "seedcheck: {file}, line {line}: the file has a zero byte, so it's damaged or isn't UTF-8\n",
+    }
+  })
+}
+
 test "a file that's missing or has mistakes is refused" with scenarios {
   with_tool(() => {
     expect run_command("gone.csv isolation.csv")

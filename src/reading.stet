@@ -11,6 +11,8 @@ import ./spelling
 
 // Returns each row under its species' key.
 pub fn read_isolations(text: Str) -> Map<Text, Isolation> {
+  claim if succeeds { not text.has(0) }
+
   var isolations = Map<Text, Isolation>(), lines = Map<Text, Int>()
   sheet.each_row(text, ["species", "distance_m"], row => {
     species = Name(row.required("species"))
@@ -38,6 +40,7 @@ fn read_bloom_days(row: Row) -> BloomDays? {
 
 pub fn read_lots(text: Str) -> List<Lot> {
   claim if succeeds { has_unique_names(result) }
+  claim if succeeds { not text.has(0) }
 
   columns = ["lot", "parents", "species", "variety", "x_m", "y_m", "bloom_start", "bloom_end"]
   var lots = List<Lot>(), lines = Map<Text, Int>()
