@@ -45,6 +45,7 @@
     `bloom_days` had run out. Rule 4 still holds for its descendants.
 18. Where every planting has both its dates, `bloom_days` changes no grade.
 19. No row is ever hidden inside a cell: it's read, or the run stops.
+20. A file with a zero byte never gives a report.
 
 ## Other rules
 - A planting at exactly the isolation distance is within it, and one shared day is an overlap.

@@ -120,9 +120,9 @@ test "blank lines and unnamed columns may have spaces in them" {
 }
 
 test "the zeros that a crash leaves in a file aren't blank" {
-  expect distance_mistakes("species,distance_m\npea,3\n\u{0}\u{0}\u{0}")
-    == ["3: a row has a different number of cells than the header"]
-  expect distance_mistakes("species,distance_m\npea,\u{0}\u{0}\u{0}").size == 1
+  message = "the file has a zero byte, so it's damaged or isn't UTF-8"
+  expect distance_mistakes("species,distance_m\npea,3\n\u{0}\u{0}\u{0}") == ["3: {message}"]
+  expect distance_mistakes("species,distance_m\npea,\u{0}\u{0}\u{0}") == ["2: {message}"]
 }
 
 test "the header is the first row that isn't blank" {

@@ -30,6 +30,12 @@ pub fn Row.required(self, column: Str) -> Text {
 // Passes on each row that isn't blank. The header has to name all of `columns`, in any order and
 // any case, and may have others.
 pub fn each_row(text: Str, columns: [Str], handle: fn(Row) fails BadRow) {
+  // A crash can leave zeros in place of any number of rows.
+  if text.find(0) is some(at) {
+    message = "the file has a zero byte, so it's damaged or isn't UTF-8"
+    fail BadSheet { mistakes: [Mistake { line: text[..at].count("\n") + 1, message }] }
+  }
+
   var mistakes = List<Mistake>()
   {
     // A `named_reader` would judge the header and the rows before blank ones could be skipped.

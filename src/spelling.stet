@@ -16,7 +16,6 @@ fn visible_words(text: Str) -> List<Text> {
     .filter(word => not word.is_empty())
 }
 
-// Zeros are left in, since they're a sign that the rest of a file has been lost.
 fn is_invisible(c: Char) -> Bool {
-  unicode.is_default_ignorable(c) or (unicode.category(c) is :control and Int(c) != 0)
+  unicode.is_default_ignorable(c) or unicode.category(c) is :control
 }
