@@ -430,6 +430,78 @@ test "an unidentified variety differs from a named one, and other words are name
   })
 }
 
+test "a blend of two unidentified lots is in doubt, even if it's bagged, and so is its child"
+    with scenarios {
+  with_tool(() => {
+    write_file(
+      "lots.csv",
+      """
+        lot,parents,species,variety,x_m,y_m,bloom_start,bloom_end,bagged,notes
+        A,,bean,?,0,0,2023-07-01,2023-07-31,,"tall, early"
+        B,,bean,unknown,100,0,2023-07-01,2023-07-31,,"wet
+        then dry"
+        C,B;A,bean,?,0,0,2024-07-01,2024-07-31,yes,
+        D,A;a,bean,?,100,0,2024-07-01,2024-07-31,,
+        E,C,bean,?,0,0,2025-07-01,2025-07-31,,
+        F,X;A;B;D,bean,?,100,0,2025-07-01,2025-07-31,,
+        G,,bean,?,102,0,2025-07-01,2025-07-31,,
+
+        """,
+    )
+    expect run_command("lots.csv isolation.csv") == CommandResult {
+      exit_code: 1,
+      stdout: """
+        CLEAN    A  ? (bean)
+        CLEAN    B  unknown (bean)
+        UNKNOWN  C  ? (bean) [bagged]
+          C was sown from both B and A: the variety of neither is known
+        CLEAN    D  ? (bean)
+        UNKNOWN  E  ? (bean)
+          inherits a doubt: E <- C
+            C was sown from both B and A: the variety of neither is known
+        UNKNOWN  F  ? (bean)
+          F was sown from X, which isn't in the records
+          F was sown from both A and B: the variety of neither is known
+          F may have crossed with G: the variety of neither is known
+        UNKNOWN  G  ? (bean)
+          G may have crossed with F: the variety of neither is known
+
+        7 lots: 0 error, 0 flagged, 4 unknown, 3 clean
+
+        """,
+    }
+  })
+}
+
+test "a blend's doubt follows the parents that hadn't finished, and counts as a reason"
+    with scenarios {
+  with_tool(() => {
+    expect check([
+      "A,,bean,?,100,0,2024-07-01,2024-07-31",
+      "B,,bean,?,200,0,2024-07-01,2024-07-31",
+      "C,A;B,bean,?,0,0,2024-07-31,2024-08-31",
+      "N,,bean,?,1,0,2024-08-01,2024-08-31",
+    ])
+      == CommandResult {
+        exit_code: 1,
+        stdout: """
+          CLEAN    A  ? (bean)
+          CLEAN    B  ? (bean)
+          UNKNOWN  C  ? (bean)
+            C began to bloom on 2024-07-31, but its parent A bloomed until 2024-07-31
+            C began to bloom on 2024-07-31, but its parent B bloomed until 2024-07-31
+            C was sown from both A and B: the variety of neither is known
+            and 1 more reason, which --lot lists
+          UNKNOWN  N  ? (bean)
+            N may have crossed with C: the variety of neither is known
+
+          4 lots: 0 error, 0 flagged, 2 unknown, 2 clean
+
+          """,
+      }
+  })
+}
+
 test "a curled apostrophe matches a straight one, but a missing one doesn't" with scenarios {
   with_tool(() => {
     write_file("isolation.csv", "species,distance_m\nhog‘s bean,6\n")
