@@ -262,6 +262,25 @@ pub proof fn clean_seed_met_no_unidentified(assessment: Assessment, line: [LotId
   clean_seed_is_safe(assessment, line)
 }
 
+// A blend of two unidentified lots is never called clean, and nor are its descendants, whatever
+// variety and species the blend is recorded as.
+pub proof fn unidentified_blend_is_never_clean(assessment: Assessment, line: [LotId], a: LotId, b: LotId) {
+  spec lots = assessment.collection.lots
+
+  require is_lineage(assessment.collection.pedigree.parents, line)
+  require a < lots.size, b < lots.size, a != b
+  require lots[a].variety.key == unidentified, lots[b].variety.key == unidentified
+
+  spec blend = lots[line[line.size - 1]]
+
+  require any name in blend.parents { name.key == lots[a].name.key }
+  require any name in blend.parents { name.key == lots[b].name.key }
+
+  claim assessment.grade(line[0]) is not :clean
+
+  if assessment.grade(line[0]) is :clean { clean_seed_is_safe(assessment, line) }
+}
+
 // Good seed is never put in doubt: a lot is clean if it and all its ancestors were well kept.
 pub proof fn safe_seed_is_clean(assessment: Assessment, id: LotId) {
   require id < assessment.collection.lots.size

@@ -6,8 +6,8 @@ import server/scenarios { CommandResult, run_command, write_file }
 import ./assessment { Assessment, assess }
 import ./collection { Collection }
 import ./drafts {
-  BloomDays, Caging, Day, Draft, Gap, Limit, Number, Row, Spelling, Stretch, Variety, WholeMeters,
-  date_text, lot_name, meters_text, unidentified,
+  Bag, BloomDays, Caging, Day, Draft, Gap, Limit, Number, Row, Species, Spelling, Stretch, Variety,
+  WholeMeters, date_text, lot_name, meters_text, unidentified,
 }
 import ./examples { isolation, lots_file }
 import ./main
@@ -154,12 +154,24 @@ fn Draft.unfinished_parents(self, number: Int) -> List<Int> {
   })
 }
 
+// The other unidentified lots of its species that an unidentified lot was sown from.
+fn Draft.unidentified_parents(self, number: Int) -> List<Int> {
+  row = @rows[number]
+  if row.variety != unidentified { return [] }
+  @listed_parents(number).filter(parent => {
+    parent != number
+      and @rows[parent].variety == unidentified
+      and @rows[parent].species == row.species
+  })
+}
+
 fn Draft.is_beyond_doubt(self, number: Int) -> Bool {
   row = @rows[number]
   row.is_complete()
     and @limit(row) is not none
     and row.parent_list().all(parent => parent < @rows.size)
     and @unfinished_parents(number).is_empty()
+    and @unidentified_parents(number).size < 2
     and not @ancestors(number).has(number)
     and not @rows.any(other => @may_have_crossed(row, other))
     and every other in 0..@rows.size { not @is_unidentified_pair(number, other) }
@@ -254,6 +266,10 @@ fn Draft.doubt_reasons(self, number: Int) -> List<Text> {
     start = date_text(row.start())
     end = date_text(@rows[parent].end())
     reasons.push("began to bloom on {start}, but its parent {@name(parent)} bloomed until {end}")
+  }
+
+  if @unidentified_parents(number) is [a, b, ..] {
+    reasons.push("was sown from both {@name(a)} and {@name(b)}: the variety of neither is known")
   }
 
   for at, other in @rows {
@@ -533,6 +549,23 @@ test "every line of a report matches the model, for every tangle of three lots" 
   var draft = in_generations(Draft { rows, limits: [:six; 3] })
   draft.rows.push(Row { variety: 1, x: (4, :exact), days: (1, 9), gap: 0 })
   check_against_model(draft)
+}
+
+// In records that are drawn whole, few blends have nothing else to keep them from being clean.
+test "a blend and its child match the model, for any two parents, named or not" {
+  parents: (Number?, Number?) = (each(0, 1, 2, 7), each(0, 1, 2, 7))
+  varieties: List<Variety> = List.filled_by(3, _ => each(0, unidentified))
+  relative: Number? = each(none, 0)
+  species: Species = each(0, 1)
+  (bag, caging): (Bag, Caging) = each((:blank, :blank), (:yes, :yes))
+  first = Row { variety: varieties[0], x: (0, :exact), days: (1, 1), gap: 0, bag, caging }
+  rows: List<Row> = [
+    first,
+    Row { ..first, parents: (relative, none), species, variety: varieties[1], days: (2, 2) },
+    Row { ..first, parents, variety: varieties[2], days: (3, 3), spelling: 1 },
+    Row { ..first, parents: (2, none), variety: varieties[2], days: (4, 4) },
+  ]
+  check_against_model(Draft { rows, limits: [:six; 3], cage_works: [true; 3] })
 }
 
 // A bean with each bloom that fits in four days, and each choice of dates left blank.
