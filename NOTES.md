@@ -29,8 +29,8 @@
    with no dates beside one that bloomed from 0000-01-01 to 9999-12-31: that's only a doubt.
 8. No overlap is reported on a day that my records don't show both in flower.
 9. If my lot and all its ancestors have complete records that rule out a cross, by dates, distance,
-   a bag or a cage, with every parent listed and no loop, it's called clean, unless rule 11 or 12
-   says otherwise.
+   a bag or a cage, with every parent listed and no loop, it's called clean, unless rule 11, 12 or
+   21 says otherwise.
 10. Every reason that I'm shown is true of my records, and names the right neighbor or parent.
 11. A lot that began to bloom before a parent had finished is never called clean, and nor are its
     descendants.
@@ -46,6 +46,7 @@
 18. Where every planting has both its dates, `bloom_days` changes no grade.
 19. No row is ever hidden inside a cell: it's read, or the run stops.
 20. A file with a zero byte never gives a report.
+21. A blend of two unidentified lots is never called clean, and nor are its descendants.
 
 ## Other rules
 - A planting at exactly the isolation distance is within it, and one shared day is an overlap.
@@ -85,7 +86,10 @@
 - The count of days on which neither was caged has no thousands separator.
 - `?` and `unknown` are one name only as a variety, and not as a lot, a parent or a species.
 - A lot's doubts are in this order: its loop, its blanks, unlisted parents, parents that hadn't
-  finished, and then neighbors. Parents are in the order listed, and neighbors in the file's.
+  finished, a blend of unidentified parents, and then neighbors. Parents are in the order listed, and
+  neighbors in the file's.
+- An unidentified blend gets one "sown from both" line, which names its first two unidentified parents
+  of its species. The lot itself doesn't count as one, and nor does a parent that has no row.
 - A parent of another species counts as another variety. So does a variety that was renamed.
 - Names that differ in an accent, in punctuation other than the three apostrophes, or in the Turkish
   cases of i (`İ` and `i`, `I` and `ı`) are different names. In a column's name, the kind of

@@ -264,7 +264,12 @@ pub proof fn clean_seed_met_no_unidentified(assessment: Assessment, line: [LotId
 
 // A blend of two unidentified lots is never called clean, and nor are its descendants, whatever
 // variety and species the blend is recorded as.
-pub proof fn unidentified_blend_is_never_clean(assessment: Assessment, line: [LotId], a: LotId, b: LotId) {
+pub proof fn unidentified_blend_is_never_clean(
+  assessment: Assessment,
+  line: [LotId],
+  a: LotId,
+  b: LotId,
+) {
   spec lots = assessment.collection.lots
 
   require is_lineage(assessment.collection.pedigree.parents, line)
@@ -311,8 +316,8 @@ proof fn well_kept_means_no_cause(collection: Collection, id: LotId) {
 }
 
 // The lot's record is complete, it was sown only from listed lots of its own variety, and bloomed
-// after them. It isn't its own ancestor, and the records show that it was isolated from every other
-// planting.
+// after them. It isn't a blend of unidentified lots or its own ancestor, and the records show that
+// it was isolated from every other planting.
 spec fn is_well_kept(collection: Collection, id: LotId) -> Bool {
   lot = collection.lots[id]
   isolation = listed_isolation(collection, lot)
@@ -332,6 +337,7 @@ spec fn is_well_kept(collection: Collection, id: LotId) -> Bool {
         end < start
       }
     })
+    and not causes.is_unidentified_blend(collection, id)
     and not is_in_loop(collection.pedigree.parents, id)
     and every other in collection.lots { pollen.was_isolated(lot, other, isolation) }
 }

@@ -6,7 +6,8 @@ import ./collection { Collection, listed_isolation }
 import ./lineage { comes_from }
 import ./pedigree { LotId }
 import ./protection {
-  descent_is_unchanged, has_same_risks, loop_is_unchanged, parents_are_unchanged,
+  blend_is_unchanged, descent_is_unchanged, has_same_risks, loop_is_unchanged,
+  parents_are_unchanged,
 }
 
 // A planting with a start and no end never puts in doubt a neighbor that began to bloom after its
@@ -63,4 +64,5 @@ proof fn dated_causes_stay(before: Collection, after: Collection, id: LotId) {
 
   parents_are_unchanged(before, after)
   loop_is_unchanged(before, after, id)
+  blend_is_unchanged(before, after, id)
 }

@@ -3,7 +3,7 @@ import ./collection { Collection, listed_isolation }
 import ./lineage { is_in_loop }
 import ./pedigree { LotId }
 import ./pollen { Exposure }
-import ./records { Lot }
+import ./records { Lot, unidentified }
 
 // A flag says that the records show a chance to cross, and a doubt that they can't rule one out.
 pub type Risk = flag | doubt
@@ -20,6 +20,7 @@ pub type Cause =
   | no_isolation_distance
   | unlisted_parent(Text)
   | unfinished_parent(LotId)
+  | unidentified_blend(LotId, LotId)
   | maybe_exposed_to(LotId)
   | both_unidentified(LotId)
 
@@ -73,10 +74,34 @@ fn doubt_causes(collection: Collection, id: LotId) -> List<Cause> {
   unfinished = collection.pedigree.parents[id].filter(
     parent => parent != id and began_too_early(lot, collection.lots[parent])
   )
+  causes += unlisted.map(name => Cause.unlisted_parent(name.text))
+  causes += unfinished.map(parent => Cause.unfinished_parent(parent))
+  causes += blend_causes(collection, id)
+  causes += neighbors(collection, id, :unresolved).map(other => doubt_about(collection, id, other))
+
   causes
-    + unlisted.map(name => Cause.unlisted_parent(name.text))
-    + unfinished.map(parent => Cause.unfinished_parent(parent))
-    + neighbors(collection, id, :unresolved).map(other => doubt_about(collection, id, other))
+}
+
+// Two unidentified parents may be two varieties. However many there are, they make just one cause.
+fn blend_causes(collection: Collection, id: LotId) -> List<Cause> {
+  require id < collection.lots.size
+  claim result.is_empty() == not is_unidentified_blend(collection, id)
+  claim every cause in result { is_cause(collection, id, :doubt, cause) }
+  claim every first: LotId, second: LotId {
+    if are_first_unidentified_parents(collection, id, first, second) {
+      result.has(:unidentified_blend(first, second))
+    }
+  }
+
+  lot = collection.lots[id]
+  if lot.variety.key != unidentified { return [] }
+
+  alike = collection.pedigree.parents[id].filter(
+    parent => parent != id and is_same_variety(lot, collection.lots[parent])
+  )
+  first = alike.first() else return []
+  second = alike.first_where(parent => parent != first) else return []
+  [:unidentified_blend(first, second)]
 }
 
 // The cause for an unresolved exposure, which only unidentified plantings can have to their own
@@ -145,6 +170,8 @@ pub spec fn is_cause(collection: Collection, id: LotId, risk: Risk, cause: Cause
     }
     :unfinished_parent(parent) =>
       collection.pedigree.parents[id].has(parent) and is_unfinished_parent(collection, id, parent)
+    :unidentified_blend(first, second) =>
+      are_first_unidentified_parents(collection, id, first, second)
     :maybe_exposed_to(other) => other < lots.size
       and not pollen.was_exposed(lot, lots[other], isolation)
       and not pollen.was_isolated(lot, lots[other], isolation)
@@ -182,6 +209,7 @@ pub spec fn is_doubtful(collection: Collection, id: LotId) -> Bool {
     or (any parent in collection.pedigree.parents[id] {
       is_unfinished_parent(collection, id, parent)
     })
+    or is_unidentified_blend(collection, id)
     or any other in 0..collection.lots.size { has_exposure(collection, id, other, :unresolved) }
 }
 
@@ -191,6 +219,40 @@ spec fn is_unfinished_parent(collection: Collection, id: LotId, parent: LotId) -
     and collection.lots[parent].bloom.end is some(end)
     and collection.lots[id].bloom.start is some(start)
     and end >= start
+}
+
+// The lot is unidentified, and so are two other lots of its species that it was sown from.
+pub spec fn is_unidentified_blend(collection: Collection, id: LotId) -> Bool {
+  opaque
+
+  parents = collection.pedigree.parents[id]
+  any a in parents {
+    any b in parents {
+      a != b
+        and are_both_unidentified(collection, id, a)
+        and are_both_unidentified(collection, id, b)
+    }
+  }
+}
+
+// They're two such parents, and `first` is the only one that's listed before `second`.
+spec fn are_first_unidentified_parents(
+  collection: Collection,
+  id: LotId,
+  first: LotId,
+  second: LotId,
+) -> Bool {
+  parents = collection.pedigree.parents[id]
+  first != second and are_both_unidentified(collection, id, second) and any at, parent in parents {
+    parent == second and parents[..at].has(first) and every earlier in parents[..at] {
+      are_both_unidentified(collection, id, earlier) == (earlier == first)
+    }
+  }
+}
+
+spec fn are_both_unidentified(collection: Collection, id: LotId, other: LotId) -> Bool {
+  other < collection.lots.size
+    and pollen.is_unidentified_pair(collection.lots[id], collection.lots[other])
 }
 
 spec fn has_exposure(collection: Collection, id: LotId, other: Int, wanted: Exposure) -> Bool {

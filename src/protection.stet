@@ -2,7 +2,7 @@
 import time { Date, days_between }
 import ./assessment { Assessment, clean_seed_is_safe }
 import ./cages { covers }
-import ./causes { has_cause }
+import ./causes { has_cause, is_unidentified_blend }
 import ./collection { Collection, parents_are_as_listed }
 import ./lineage { comes_from, is_in_loop, is_lineage }
 import ./pedigree { LotId }
@@ -135,6 +135,7 @@ proof fn causes_only_lessen(before: Collection, after: Collection, id: LotId) {
 
   parents_are_unchanged(before, after)
   loop_is_unchanged(before, after, id)
+  blend_is_unchanged(before, after, id)
 }
 
 proof fn other_causes_stay(before: Collection, after: Collection, bagged: LotId, id: LotId) {
@@ -144,6 +145,7 @@ proof fn other_causes_stay(before: Collection, after: Collection, bagged: LotId,
 
   parents_are_unchanged(before, after)
   loop_is_unchanged(before, after, id)
+  blend_is_unchanged(before, after, id)
 }
 
 // The lots have the same names, and list the same parents.
@@ -165,6 +167,17 @@ pub proof fn loop_is_unchanged(before: Collection, after: Collection, id: LotId)
   } by {
     descent_is_unchanged(before, after, parent, id)
   }
+}
+
+pub proof fn blend_is_unchanged(before: Collection, after: Collection, id: LotId) {
+  require has_same_family(before, after), id < before.lots.size
+  require every at, lot in before.lots {
+    after.lots[at].species == lot.species and after.lots[at].variety == lot.variety
+  }
+
+  claim is_unidentified_blend(before, id) == is_unidentified_blend(after, id)
+
+  parents_are_unchanged(before, after)
 }
 
 pub proof fn descent_is_unchanged(before: Collection, after: Collection, id: Int, source: Int) {

@@ -143,6 +143,10 @@ fn explain(collection: Collection, id: LotId, cause: Cause) -> Text {
     :no_isolation_distance => "has no isolation distance for its species, {lot.species.text}"
     :unlisted_parent(name) => "was sown from {name}, which isn't in the records"
     :unfinished_parent(parent) => explain_early_start(lot, collection.lots[parent])
+    :unidentified_blend(first, second) => {
+      names = "{collection.lots[first].name.text} and {collection.lots[second].name.text}"
+      "was sown from both {names}: the variety of neither is known"
+    }
     :maybe_exposed_to(other) =>
       "may have bloomed near {with_variety(collection.lots[other])}: too little is recorded to tell"
     :both_unidentified(other) =>
