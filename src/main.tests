@@ -94,6 +94,24 @@ test "--lot reports on one lot, and the exit code is that lot's" with scenarios 
   })
 }
 
+test "a second --lot is a bad command line, even with the same name" with scenarios {
+  command = each(
+    "lots.csv isolation.csv --lot A --lot C",
+    "lots.csv isolation.csv --lot C --lot C",
+    "--lot=A lots.csv isolation.csv --lot=C",
+  )
+  with_tool(() => {
+    write_file("lots.csv", lots_file([
+      "A,,bean,Red,0,0,2024-07-01,2024-07-31",
+      "B,,bean,White,2,0,2024-07-01,2024-07-31",
+      "C,,bean,Red,0,0,2025-07-01,2025-07-31",
+    ]))
+    refusal = run_command(command)
+    expect refusal.exit_code == 2 and refusal.stdout == ""
+    expect refusal.stderr.contains("--lot was given twice")
+  })
+}
+
 test "a lone start within another variety's bloom flags both lots" with scenarios {
   with_tool(() => {
     expect check([
