@@ -95,7 +95,6 @@
   cases of i (`İ` and `i`, `I` and `ı`) are different names. In a column's name, the kind of
   apostrophe counts too.
 - A lot's name can't have a semicolon. A parent that's listed twice counts once.
-- If `--lot` is given twice, only the last counts.
 - Lots are reported in the file's order, and a lot's doubts are shown even if it's flagged. An
   ERROR's entry leaves out the doubts that it inherits, which `--lot` lists.
 - An ERROR's entry has no chain through a parent whose nearest flag comes by way of the lot itself.

@@ -82,7 +82,7 @@ fn exit_code(grades: [Grade]) -> u8 {
 }
 
 fn main() -> u8 {
-  options = cli.read<Options>("seedcheck") catch e { return cli.report(e) }
+  options = cli.read<Options>("seedcheck", reject_repeats: true) catch e { return cli.report(e) }
   run(options) catch failure {
     match failure {
       Refusal(refusal) => {
