@@ -60,3 +60,25 @@ awk -v header=$header 'BEGIN {
 expect_exit 1 unidentified.csv isolation.csv
 expect_same "$(grep -c '^  and 4,996 more reasons' out)" 5000
 expect_same "$(tail -n 1 out)" '5,000 lots: 0 error, 0 flagged, 5,000 unknown, 0 clean'
+
+# Each of 9,000 unidentified generations is sown from the two before it, and the last from all.
+awk -v header=$header 'BEGIN {
+  print header
+  for (g = 0; g < 9000; g++) {
+    printf "B%d,", g
+    for (p = (g == 8999 ? 0 : g - 2); p < g; p++) if (p >= 0) printf "B%d;", p
+    printf ",s0,?,0,0,%d-07-01,%d-07-31\n", 1000 + g, 1000 + g
+  }
+}' > blends.csv
+expect_exit 1 blends.csv isolation.csv
+expect_same "$(grep '^  B8999 ' out)" '  B8999 was sown from both B0 and B1: the variety of neither is known'
+expect_same "$(tail -n 1 out)" '9,000 lots: 0 error, 0 flagged, 8,998 unknown, 2 clean'
+
+# The 100,000 lots end in zeros, or each have a ditto mark for their variety.
+{ cat wide.csv; head -c 4096 /dev/zero; } > zeroed.csv
+expect_exit 2 zeroed.csv isolation.csv 2> err
+expect_same "$(cat out err)" "seedcheck: zeroed.csv, line 100002: the file has a zero byte, so it's damaged or isn't UTF-8"
+
+sed '2,$s/,v[0-9]*,/,",/' wide.csv > dittos.csv
+expect_exit 2 dittos.csv isolation.csv 2> err
+expect_same "$(grep -c 'both a comma and a line break' err)" 50000
