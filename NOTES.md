@@ -1,17 +1,12 @@
 # Notes
 
 ## Open questions about the spec
-- Should a date that's worked out from `bloom_days` be able to raise a flag? The ticket says to "use
-  that" date, but `bloom_days` is only the most that a planting blooms, so the flag would report an
-  overlap that the records don't show, against rule 8. For now such an overlap stays a doubt.
-- Should a planting with no end still put its own descendants in doubt, if they grew beside it after
-  its `bloom_days` had run out? Rule 17 could be read to say no, but rule 4 says yes. For now they
-  inherit the doubt about its blank, and get no line about it as a neighbor.
 - Should two rows that stray quotes join end to end be refused? A quote that opens one row's last cell
   and a ditto mark in the next row's first make a cell with a line break but no comma, which the
   ticket's one rule allows. The joined row almost always has too many cells, and stops the run. But
-  if every row is joined to the header, the file can pass as having none, and two rows that are half
-  as long as the header can pass as one. Both are valid files by that rule, so for now they're read.
+  two rows of 10 cells under a header of 19 pass as one, so the second is lost and its neighbor can be
+  CLEAN. And if every row is joined to the header, the file can pass as having none. For now such
+  files are read. Refusing every cell that ends in a line break would stop them, and more real notes.
 
 ## Rules that must always hold
 1. If another variety of my lot's species grew within the isolation distance and bloomed at the same
@@ -62,6 +57,8 @@
 - Two columns with the same name stop the run, even if they'd be ignored. Unnamed ones don't.
 - A row with a cell that has both a comma and a line break gets just that message, even if it has the
   wrong number of cells. If it's the header, no later row is listed.
+- A file with a zero byte gets just that message, unless it isn't valid UTF-8, which is reported
+  instead. In a message's line number, a CR alone doesn't end a line.
 - A cell that has only spaces and invisible characters is blank. Blank rows are skipped, even above
   the header.
 - Lengths have at most three decimals, and a distance can't be negative. A blank distance, or just
@@ -69,6 +66,8 @@
 - A missing end of a bloom could be the day of its start or any later one, and a missing start the
   day of its end or any earlier one, as far as `bloom_days` allows. Without that, it could even be in
   another year. An overlap that depends on which is a doubt.
+- A descendant that grew beside a planting with no end, after its `bloom_days` had run out, inherits
+  the doubt about the blank, and gets no line about it as a neighbor.
 - A pair that's flagged by a lone date gets no "may have bloomed" line. The blank is still reported,
   and inherited as a doubt.
 - A lot gets a "began to bloom" line for each listed parent whose `bloom_end` is on or after its

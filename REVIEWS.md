@@ -1,4 +1,7 @@
 # Reviews
+The bugs below are fixed, and the owner has settled the questions. A blend of two unidentified lots is
+in doubt, a second `--lot` is refused, and so is any cell with both a comma and a line break. The rest
+stay as built.
 
 ## 2027-01-06, at e255a10
 
