@@ -3,9 +3,10 @@ import time { Date, days_between }
 import ./assessment { Assessment, clean_seed_is_safe }
 import ./cages { covers }
 import ./causes { has_cause, is_unidentified_blend }
-import ./collection { Collection, parents_are_as_listed }
+import ./collection { Collection, listed_isolation, parents_are_as_listed }
 import ./lineage { comes_from, is_in_loop, is_lineage }
 import ./pedigree { LotId }
+import ./pollen
 import ./records { Lot }
 
 // Seed isn't called clean if it or an ancestor was unbagged, and could have flowered near another
@@ -132,6 +133,14 @@ proof fn causes_only_lessen(before: Collection, after: Collection, id: LotId) {
   require adds_protection(before, after), id < before.lots.size
 
   claim is_no_worse(before, after, id)
+
+  // No neighbor becomes more of a risk.
+  spec isolation = listed_isolation(before, before.lots[id])
+  prove every other in 0..before.lots.size {
+    was = pollen.exposure(before.lots[id], before.lots[other], isolation)
+    now = pollen.exposure(after.lots[id], after.lots[other], isolation)
+    now == was or was is :exposed or now is :ruled_out
+  }
 
   parents_are_unchanged(before, after)
   loop_is_unchanged(before, after, id)
