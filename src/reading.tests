@@ -316,7 +316,7 @@ data TypedRow { garden: Remark, notes: Remark, is_spaced: Bool, is_short: Bool }
 type Place = first | second | last
 
 // A way to type a file of four rows, with two more columns. The last row is left plain, since
-// quotes that join every row to the header's end make a valid file with no rows (see NOTES.md).
+// quotes that join every row to the header's end make a valid file with no rows (see README.md).
 data Typing {
   places: (Place, Place),
   has_quote_in_header: Bool,
