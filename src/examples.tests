@@ -5,7 +5,9 @@ import ./reading
 pub const header = "lot,parents,species,variety,x_m,y_m,bloom_start,bloom_end\n"
 pub const isolation = "species,distance_m\nsquash,800\nbean,6\n"
 
-pub fn lots_file(rows: [Str]) -> Text { header + rows.join("\n") }
+pub fn lots_file(rows: [Str], more_columns: [Str] = []) -> Text {
+  ([header.trim()] + more_columns).join(",") + "\n" + rows.join("\n")
+}
 
 pub fn collection_of(rows: [Str]) -> Collection {
   Collection(reading.read_lots(lots_file(rows)), reading.read_isolations(isolation))
