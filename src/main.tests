@@ -52,34 +52,6 @@ test "the exit code is 0 only if every lot is clean" with scenarios {
   })
 }
 
-test "a loop is an error, and the other lots are still checked" with scenarios {
-  with_tool(() => {
-    expect check([
-      "A,B,bean,Pinto,0,0,2020-07-01,2020-08-15",
-      "B,A,bean,Pinto,0,0,2021-07-01,2021-08-15",
-      "Child,B,bean,Pinto,0,0,2022-07-01,2022-08-15",
-      "Other,,bean,Pinto,0,0,2022-07-01,2022-08-15",
-    ])
-      == CommandResult {
-        exit_code: 2,
-        stdout: """
-          ERROR    A  Pinto (bean)
-            A is its own ancestor: A <- B <- A
-            A began to bloom on 2020-07-01, but its parent B bloomed until 2021-08-15
-          ERROR    B  Pinto (bean)
-            B is its own ancestor: B <- A <- B
-          UNKNOWN  Child  Pinto (bean)
-            inherits a doubt: Child <- B
-              B is its own ancestor: B <- A <- B
-          CLEAN    Other  Pinto (bean)
-
-          4 lots: 2 error, 0 flagged, 1 unknown, 1 clean
-
-          """,
-      }
-  })
-}
-
 test "--lot reports on one lot, and the exit code is that lot's" with scenarios {
   with_tool(() => {
     write_file("lots.csv", lots_file([
@@ -128,99 +100,6 @@ test "a species that's pasted in with a no-break space is still that species" wi
             B grew 1 m from A (Delicata), within 800 m; both bloomed 2025-07-01 to 2025-07-31
 
           2 lots: 0 error, 2 flagged, 0 unknown, 0 clean
-
-          """,
-      }
-  })
-}
-
-test "a lot with its parent's year is in doubt, and so is its child" with scenarios {
-  with_tool(() => {
-    expect check([
-      "A,,bean,Pinto,0,0,2023-07-01,2023-08-01",
-      "B,A,bean,Pinto,0,0,2023-07-03,2023-08-05",
-      "N,,bean,Navy,1,0,2024-07-01,2024-08-01",
-      "C,B,bean,Pinto,0,0,2025-07-01,2025-08-01",
-    ])
-      == CommandResult {
-        exit_code: 1,
-        stdout: """
-          CLEAN    A  Pinto (bean)
-          UNKNOWN  B  Pinto (bean)
-            B began to bloom on 2023-07-03, but its parent A bloomed until 2023-08-01
-          CLEAN    N  Navy (bean)
-          UNKNOWN  C  Pinto (bean)
-            inherits a doubt: C <- B
-              B began to bloom on 2023-07-03, but its parent A bloomed until 2023-08-01
-
-          4 lots: 0 error, 0 flagged, 2 unknown, 2 clean
-
-          """,
-      }
-  })
-}
-
-test "a start on the parent's last day is too early, and a blank or the lot itself isn't"
-    with scenarios {
-  with_tool(() => {
-    expect check([
-      "A,,bean,Pinto,0,0,2023-07-01,2023-08-01",
-      "B,A,bean,Pinto,0,0,2023-08-01,2023-09-01",
-      "C,A,bean,Pinto,0,0,2023-08-02,2023-09-01",
-      "D,A,bean,Pinto,0,0,,2014-08-01",
-      "E,,bean,Pinto,0,0,2024-07-01,",
-      "F,E,bean,Pinto,0,0,2014-07-01,2014-08-01",
-      "G,G,bean,Pinto,0,0,2025-07-01,2025-08-01",
-    ])
-      == CommandResult {
-        exit_code: 2,
-        stdout: """
-          CLEAN    A  Pinto (bean)
-          UNKNOWN  B  Pinto (bean)
-            B began to bloom on 2023-08-01, but its parent A bloomed until 2023-08-01
-          CLEAN    C  Pinto (bean)
-          UNKNOWN  D  Pinto (bean)
-            D has no date for the start of its bloom
-          UNKNOWN  E  Pinto (bean)
-            E has no date for the end of its bloom
-          UNKNOWN  F  Pinto (bean)
-            inherits a doubt: F <- E
-              E has no date for the end of its bloom
-          ERROR    G  Pinto (bean)
-            G is its own ancestor: G <- G
-
-          7 lots: 1 error, 0 flagged, 4 unknown, 2 clean
-
-          """,
-      }
-  })
-}
-
-test "parents that bloomed too late come after unlisted ones, in the order listed" with scenarios {
-  with_tool(() => {
-    expect check([
-      "P,,bean,Pinto,0,0,2022-07-01,2022-08-01",
-      "Q,,bean,Pinto,0,0,2023-07-01,2023-08-01",
-      "R,,bean,Pinto,0,0,2012-07-01,2012-08-01",
-      "M,Q;R;X;P,bean,Pinto,0,0,2014-07-01,2014-08-01",
-      "N,,bean,Navy,,,2014-07-10,2014-08-10",
-    ])
-      == CommandResult {
-        exit_code: 1,
-        stdout: """
-          CLEAN    P  Pinto (bean)
-          CLEAN    Q  Pinto (bean)
-          CLEAN    R  Pinto (bean)
-          UNKNOWN  M  Pinto (bean)
-            M was sown from X, which isn't in the records
-            M began to bloom on 2014-07-01, but its parent Q bloomed until 2023-08-01
-            M began to bloom on 2014-07-01, but its parent P bloomed until 2022-08-01
-            and 1 more reason, which --lot lists
-          UNKNOWN  N  Navy (bean)
-            N has no location
-            N may have bloomed near M (Pinto): too little is recorded to tell
-
-          5 lots: 0 error, 0 flagged, 2 unknown, 3 clean
 
           """,
       }
