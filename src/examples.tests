@@ -5,6 +5,11 @@ import ./reading
 pub const header = "lot,parents,species,variety,x_m,y_m,bloom_start,bloom_end\n"
 pub const isolation = "species,distance_m\nsquash,800\nbean,6\n"
 
+pub const quotes_message = "a quoted cell has both a comma and a line break: "
+  + "remove any stray quote marks, or put the cell on one line"
+
+pub const zeros_message = "the file has a zero byte, so it's damaged or isn't UTF-8"
+
 pub fn lots_file(rows: [Str], more_columns: [Str] = []) -> Text {
   ([header.trim()] + more_columns).join(",") + "\n" + rows.join("\n")
 }

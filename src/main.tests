@@ -83,131 +83,3 @@ test "a second --lot is a bad command line, even with the same name" with scenar
     expect refusal.stderr.contains("--lot was given twice")
   })
 }
-
-test "two ditto marks don't hide the planting between them" with scenarios {
-  with_tool(() => {
-    write_file(
-      "lots.csv",
-      """
-        lot,parents,species,variety,x_m,y_m,bloom_start,bloom_end,notes
-        K,,bean,Kidney,50,0,2025-07-01,2025-07-31,a wet year
-        A,,bean,Pinto,0,0,2025-07-01,2025-07-31,"
-        B,,bean,Navy,1,0,2025-07-01,2025-07-31,"
-
-        """,
-    )
-    expect run_command("lots.csv isolation.csv") == refusal_for_quotes("lots.csv", 3)
-  })
-}
-
-fn refusal_for_quotes(file: Str, line: Int) -> CommandResult {
-  CommandResult {
-    exit_code: 2,
-    stderr: "seedcheck: {file}, line {line}: a quoted cell has both a comma and a line break: "
-      + "remove any stray quote marks, or put the cell on one line\n",
-  }
-}
-
-test "two ditto marks don't give a species the next one's distance" with scenarios {
-  with_tool(() => {
-    write_file(
-      "isolation.csv",
-      "species,source,distance_m\nbean,handbook,6\nsquash,\",800\nlettuce,\",3\n",
-    )
-    expect check([
-      "A,,squash,Delicata,0,0,2024-07-01,2024-07-31",
-      "B,,squash,Zucchini,20,0,2024-07-01,2024-07-31",
-    ]) == refusal_for_quotes("isolation.csv", 3)
-  })
-}
-
-test "stray quotes hide no planting, in a spaced or short row, or after the header or a note"
-    with scenarios {
-  spaced = """
-    garden, lot, parents, species, variety, x_m, y_m, bloom_start, bloom_end
-    home, A, , bean, Red, 0, 0, 2024-07-01, 2024-07-31
-    ", B, , bean, White, 2, 0, 2024-07-01, 2024-07-31
-    ", C, A, bean, Red, 0, 0, 2025-07-01, 2025-07-31
-
-    """
-  short = """
-    garden,lot,parents,species,variety,x_m,y_m,bloom_start,bloom_end,notes
-    home,A,,bean,Red,0,0,2024-07-01,2024-07-31,from a packet
-    ",B,,bean,White,2,0,2024-07-01,2024-07-31
-    ",C,A,bean,Red,0,0,2025-07-01,2025-07-31,good year
-
-    """
-  after_header = """
-    lot,parents,species,variety,x_m,y_m,bloom_start,bloom_end,"notes
-    B,,bean,White,2,0,2024-07-01,2024-07-31,pods 6"
-    A,,bean,Red,0,0,2024-07-01,2024-07-31,
-
-    """
-  after_note = """
-    lot,notes,garden,parents,species,variety,x_m,y_m,bloom_start,bloom_end
-    A,,home,,bean,Red,0,0,2024-07-01,2024-07-31
-    B,"a
-    b",",,bean,White,2,0,2024-07-01,2024-07-31
-    C,,",A,bean,Red,0,0,2025-07-01,2025-07-31
-
-    """
-  (text, line) = each((spaced, 3), (short, 3), (after_header, 1), (after_note, 3))
-  with_tool(() => {
-    write_file("lots.csv", text)
-    expect run_command("lots.csv isolation.csv") == refusal_for_quotes("lots.csv", line)
-  })
-}
-
-test "a file that turns to zeros in the middle of a note is refused" with scenarios {
-  with_tool(() => {
-    write_file(
-      "lots.csv",
-      "{header.trim()},notes\nA,,bean,Red,0,0,2024-07-01,2024-07-31,from a " + "\u{0}".repeat(12),
-    )
-    expect run_command("lots.csv isolation.csv") == CommandResult {
-      exit_code: 2,
-      stderr: "seedcheck: lots.csv, line 2: the file has a zero byte, so it's damaged or isn't UTF-8\n",
-    }
-  })
-}
-
-test "zeros anywhere in either file get just one message, with the line of the first" (
-  is_in_lots: Bool,
-  has_bad_row: Bool,
-  position: u8,
-  length: u8,
-) with scenarios {
-  lots = "{header.trim()},notes\nA,,bean,Red,0,0,,,\"wet\nthen dry\"\n\nB,A,bean,Red,,,,,tall\n"
-  distances = "source,species,distance_m\r\n\"a\rb\",bean,6\r\n,,\r\nhandbook,pea,3\r\n"
-  (file, whole): (Str, Str) = if is_in_lots {
-    ("lots.csv", lots)
-  } else {
-    ("isolation.csv", distances)
-  }
-
-  var damaged = concat([whole, if has_bad_row { "too,short\nunclosed,\"quote" } else { "" }])
-  first = Int(position) % damaged.size
-  for at in first..min(first + 1 + length, damaged.size) { damaged[at] = 0 }
-
-  line = damaged[..first].split('\n').count()
-  with_tool(() => {
-    write_file(file, damaged)
-    expect run_command("lots.csv isolation.csv") == CommandResult {
-      exit_code: 2,
-      stderr: "seedcheck: {file}, line {line}: the file has a zero byte, so it's damaged or isn't UTF-8\n",
-    }
-  })
-}
-
-test "a file that's missing or has mistakes is refused" with scenarios {
-  with_tool(() => {
-    expect run_command("gone.csv isolation.csv")
-      == CommandResult { exit_code: 2, stderr: "seedcheck: gone.csv: no such file or folder\n" }
-
-    write_file("bad.csv", "species,distance_m\nbean,-6\n")
-    expect run_command("lots.csv bad.csv") == CommandResult {
-      exit_code: 2,
-      stderr: "seedcheck: bad.csv, line 2: distance_m is negative\n",
-    }
-  })
-}

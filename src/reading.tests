@@ -1,4 +1,4 @@
-import ./examples { header, lots_file }
+import ./examples { header, lots_file, quotes_message, zeros_message }
 import ./sheet { BadSheet, Mistake }
 
 fn lot_mistakes(rows: [Str]) -> List<Text> {
@@ -120,9 +120,8 @@ test "blank lines and unnamed columns may have spaces in them" {
 }
 
 test "the zeros that a crash leaves in a file aren't blank" {
-  message = "the file has a zero byte, so it's damaged or isn't UTF-8"
-  expect distance_mistakes("species,distance_m\npea,3\n\u{0}\u{0}\u{0}") == ["3: {message}"]
-  expect distance_mistakes("species,distance_m\npea,\u{0}\u{0}\u{0}") == ["2: {message}"]
+  expect distance_mistakes("species,distance_m\npea,3\n\u{0}\u{0}\u{0}") == ["3: {zeros_message}"]
+  expect distance_mistakes("species,distance_m\npea,\u{0}\u{0}\u{0}") == ["2: {zeros_message}"]
 }
 
 test "the header is the first row that isn't blank" {
@@ -396,9 +395,6 @@ test "however an isolation file is typed, every species is read, or a slip stops
     expect isolations == read_isolations(plain.join("\n"))
   }
 }
-
-const quotes_message = "a quoted cell has both a comma and a line break: "
-  + "remove any stray quote marks, or put the cell on one line"
 
 fn file_with_note(note: Str, column: Int) -> Text {
   var names = header.trim().split(',').map(name => copy name), cells = copy plain_rows()[0]
