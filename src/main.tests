@@ -28,6 +28,29 @@ test "a flag and its chain are reported, with exit code 1" {
       """)
 }
 
+test "both files are read as a spreadsheet saves them" {
+  lots = [
+    "\u{feff},,",
+    "Variety,Species,LOT,,Parents,Bloom_End,Bloom_Start,Y_m,X_m,",
+    "\"Red, tall\",Bean,A,x,,2024-07-31,2024-07-01,-1,-1,",
+    ",,,,,,,,,",
+    "White,BEAN,B,,,2024-08-15,2024-07-31,0,0,y",
+    "Snap,pea,P,,,2024-07-31,2024-07-01,0,0,",
+    "",
+  ].join("\r\n")
+  isolation = "Distance_m,Species\r\n1.500,bean\r\n3,Pea\r\n"
+  expect check_files(lots, isolation) == reported(1, """
+    FLAGGED  A  Red, tall (Bean)
+      A grew 1.414 m from B (White), within 1.5 m; both bloomed on 2024-07-31
+    FLAGGED  B  White (BEAN)
+      B grew 1.414 m from A (Red, tall), within 1.5 m; both bloomed on 2024-07-31
+    CLEAN    P  Snap (pea)
+
+    3 lots: 0 error, 2 flagged, 0 unknown, 1 clean
+
+    """)
+}
+
 test "the exit code is 0 only if every lot is clean" {
   expect check([]) == reported(0, "\n0 lots: 0 error, 0 flagged, 0 unknown, 0 clean\n")
   expect check(["A,,bean,Pinto,0,0,2020-07-01,2020-08-15"]).exit_code == 0
@@ -40,6 +63,23 @@ test "--lot reports on one lot, and the exit code is that lot's" {
   expect check(rows, options: "--lot B")
     == reported(1, "UNKNOWN  B  Pinto (bean)\n  B has no location\n")
   expect check(rows, options: "--lot C") == refused("there's no lot named C")
+}
+
+test "--lot leaves out no reason" {
+  rows = [
+    "K,Gone,kale,Nero,5,,,",
+    "R,,kale,Red,9000,0,2024-05-01,2024-05-31",
+  ]
+  expect check(rows, options: "--lot k") == reported(1, """
+    UNKNOWN  K  Nero (kale)
+      K has no location
+      K has no date for the start of its bloom
+      K has no date for the end of its bloom
+      K has no isolation distance for its species, kale
+      K was sown from Gone, which isn't in the records
+      K may have bloomed near R (Red): too little is recorded to tell
+
+    """)
 }
 
 test "a second --lot is a bad command line, even with the same name" {

@@ -1,7 +1,7 @@
 // The files that the command refuses.
 import server/scenarios
 import /src/examples { header, quotes_message, zeros_message }
-import ./runs { check, check_files, refused }
+import ./runs { check, check_files, refused, refused_for_each }
 
 with scenarios
 
@@ -10,6 +10,30 @@ test "a file that's missing or has mistakes is refused" {
     == refused("gone.csv: no such file or folder")
   expect check([], isolation: "species,distance_m\nbean,-6\n")
     == refused("isolation.csv, line 2: distance_m is negative")
+}
+
+test "a message names the file as the command line does" {
+  swapped = check_files("species,distance_m\nbean,-6\n", header, "isolation.csv lots.csv")
+  expect swapped == refused("lots.csv, line 2: distance_m is negative")
+}
+
+test "each bad row gets a message, with the line on which it starts" {
+  expect check([
+    "A,,bean,Red,0,0,2024-02-30,2024-07-31",
+    "B,,bean,\"White,\ntall\",2,0,2024-07-01,2024-07-31",
+    "C,,bean,Red,0,0,2025-07-31,2025-07-01",
+  ])
+    == refused_for_each([
+      "lots.csv, line 2: bloom_start is \"2024-02-30\", but should be a date such as 2026-07-31",
+      "lots.csv, line 3: {quotes_message}",
+      "lots.csv, line 5: bloom_end is before bloom_start",
+    ])
+}
+
+test "two columns with the same name are refused, even if they'd be ignored" {
+  isolation = "\nspecies,distance_m,notes,Notes\nbean,6,,\n"
+  expect check(["A,,bean,Red,0,0,2024-07-01,2024-07-31"], isolation)
+    == refused("isolation.csv, line 2: two columns have the same name")
 }
 
 // ## Stray quotes

@@ -27,6 +27,50 @@ test "a loop is an error, and the other lots are still checked" {
       """)
 }
 
+test "a flag passes through a loop, and only --lot lists the doubts that an ERROR inherits" {
+  rows = [
+    "S,,bean,Red,0,0,2021-07-01,2021-07-31",
+    "N,,bean,White,3,4,2021-07-20,2021-08-10",
+    "A,S;B,bean,Red,0,0,2022-07-01,2022-07-31",
+    "B,A,bean,Red,0,0,2023-07-01,2023-07-31",
+    "C,B,bean,Red,0,0,2024-07-01,2024-07-31",
+  ]
+  expect check(rows) == reported(2, """
+    FLAGGED  S  Red (bean)
+      S grew 5 m from N (White), within 6 m; both bloomed 2021-07-20 to 2021-07-31
+    FLAGGED  N  White (bean)
+      N grew 5 m from S (Red), within 6 m; both bloomed 2021-07-20 to 2021-07-31
+    ERROR    A  Red (bean)
+      inherits a flag: A <- S
+        S grew 5 m from N (White), within 6 m; both bloomed 2021-07-20 to 2021-07-31
+      A is its own ancestor: A <- B <- A
+      A began to bloom on 2022-07-01, but its parent B bloomed until 2023-07-31
+    ERROR    B  Red (bean)
+      inherits a flag: B <- A <- S
+        S grew 5 m from N (White), within 6 m; both bloomed 2021-07-20 to 2021-07-31
+      B is its own ancestor: B <- A <- B
+    FLAGGED  C  Red (bean)
+      inherits a flag: C <- B <- A <- S
+        S grew 5 m from N (White), within 6 m; both bloomed 2021-07-20 to 2021-07-31
+      inherits a doubt: C <- B
+        B is its own ancestor: B <- A <- B
+
+    5 lots: 2 error, 3 flagged, 0 unknown, 0 clean
+
+    """)
+
+  expect check(rows, options: "--lot B") == reported(2, """
+    ERROR    B  Red (bean)
+      inherits a flag: B <- A <- S
+        S grew 5 m from N (White), within 6 m; both bloomed 2021-07-20 to 2021-07-31
+      B is its own ancestor: B <- A <- B
+      inherits a doubt: B <- A
+        A is its own ancestor: A <- B <- A
+        A began to bloom on 2022-07-01, but its parent B bloomed until 2023-07-31
+
+    """)
+}
+
 test "a lot with its parent's year is in doubt, and so is its child" {
   expect check([
     "A,,bean,Pinto,0,0,2023-07-01,2023-08-01",

@@ -36,6 +36,8 @@ pub fn reported(exit_code: Int, stdout: Str) -> CommandResult {
 }
 
 // A run that prints this message, and no report.
-pub fn refused(message: Str) -> CommandResult {
-  CommandResult { exit_code: 2, stderr: "seedcheck: {message}\n" }
+pub fn refused(message: Str) -> CommandResult { refused_for_each([message]) }
+
+pub fn refused_for_each(messages: [Str]) -> CommandResult {
+  CommandResult { exit_code: 2, stderr: messages.map(message => "seedcheck: {message}\n").join("") }
 }
