@@ -1,12 +1,13 @@
 // What bags and cages must never do to a grade. There's no code here, only claims.
 import time { Date, days_between }
-import ./assessment { Assessment, clean_seed_is_safe }
+import ./assessment { Assessment }
 import ./cages { covers }
 import ./causes { has_cause, is_unidentified_blend }
 import ./collection { Collection, listed_isolation, parents_are_as_listed }
 import ./lineage { comes_from, is_in_loop, is_lineage }
 import ./pedigree { LotId }
 import ./pollen
+import ./promises/grades { clean_seed_is_safe }
 import ./records { Lot }
 
 // Seed isn't called clean if it or an ancestor was unbagged, and could have flowered near another
