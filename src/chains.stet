@@ -4,7 +4,7 @@ import ./causes { Risk, has_cause }
 import ./collection { Collection }
 import ./lineage { comes_from, is_in_loop, is_line_between, is_lineage }
 import ./pedigree { LotId, Pedigree }
-import ./trails { Trails, is_sound }
+import ./trails { Trails }
 
 // A line of real parents, from the lot to an ancestor that has a cause for the risk.
 pub spec fn is_chain(collection: Collection, chain: [LotId], id: LotId, risk: Risk) -> Bool {

@@ -3,7 +3,7 @@
 import graph { Graph }
 import ./lineage { comes_from, descent_is_transitive, is_in_loop, line_shows_descent }
 import ./pedigree { LotId, is_linked }
-import ./trails { Trails, is_sound }
+import ./trails { Trails }
 
 // Says of each lot whether it's its own ancestor. `ancestry` has the same links as `parents`.
 pub fn find(parents: [List<LotId>], ancestry: Graph) -> List<Bool> {

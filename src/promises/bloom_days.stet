@@ -1,11 +1,11 @@
-// What a species' `bloom_days` must and mustn't do. There's no code here, only claims.
+// What a species' `bloom_days` must and mustn't do.
 import time { days_between }
-import ./assessment { Assessment }
-import ./causes
-import ./collection { Collection, listed_isolation }
-import ./lineage { comes_from }
-import ./pedigree { LotId }
-import ./protection {
+import /src/assessment { Assessment }
+import /src/causes
+import /src/collection { Collection, listed_isolation }
+import /src/lineage { comes_from }
+import /src/pedigree { LotId }
+import /src/same_family {
   blend_is_unchanged, descent_is_unchanged, has_same_risks, loop_is_unchanged,
   parents_are_unchanged,
 }
@@ -46,6 +46,8 @@ pub proof fn dated_lots_keep_their_grades(before: Assessment, after: Assessment,
   }
 }
 
+// ## Terms that the promises use
+
 spec fn changes_only_bloom_days(before: Collection, after: Collection) -> Bool {
   after.lots == before.lots and every lot in before.lots {
     listed_isolation(after, lot).distance == listed_isolation(before, lot).distance
@@ -56,6 +58,8 @@ spec fn changes_only_bloom_days(before: Collection, after: Collection) -> Bool {
 spec fn is_fully_dated(collection: Collection) -> Bool {
   every lot in collection.lots { lot.bloom.start is not none and lot.bloom.end is not none }
 }
+
+// ## Steps of the proofs
 
 proof fn dated_causes_stay(before: Collection, after: Collection, id: LotId) {
   require changes_only_bloom_days(before, after), is_fully_dated(before), id < before.lots.size

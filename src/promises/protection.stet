@@ -1,14 +1,18 @@
-// What bags and cages must never do to a grade. There's no code here, only claims.
+// What bags and cages must never do to a grade.
 import time { Date, days_between }
-import ./assessment { Assessment }
-import ./cages { covers }
-import ./causes { has_cause, is_unidentified_blend }
-import ./collection { Collection, listed_isolation, parents_are_as_listed }
-import ./lineage { comes_from, is_in_loop, is_lineage }
-import ./pedigree { LotId }
-import ./pollen
-import ./promises/grades { clean_seed_is_safe }
-import ./records { Lot }
+import /src/assessment { Assessment }
+import /src/cages { covers }
+import /src/causes { has_cause }
+import /src/collection { Collection, listed_isolation }
+import /src/lineage { comes_from, is_lineage }
+import /src/pedigree { LotId }
+import /src/pollen
+import /src/records { Lot }
+import /src/same_family {
+  blend_is_unchanged, descent_is_unchanged, has_same_risks, loop_is_unchanged,
+  parents_are_unchanged,
+}
+import ./grades { clean_seed_is_safe }
 
 // Seed isn't called clean if it or an ancestor was unbagged, and could have flowered near another
 // variety on a day when neither was in a cage that works.
@@ -93,6 +97,8 @@ pub proof fn bag_changes_only_descendants(
   }
 }
 
+// ## Terms that the promises use
+
 // The records are the same, except that more lots may be bagged, or caged on more days.
 spec fn adds_protection(before: Collection, after: Collection) -> Bool {
   identical(after.isolations, before.isolations)
@@ -125,11 +131,6 @@ spec fn is_no_worse(before: Collection, after: Collection, id: LotId) -> Bool {
     }
 }
 
-pub spec fn has_same_risks(before: Collection, after: Collection, id: LotId) -> Bool {
-  has_cause(after, id, :flag) == has_cause(before, id, :flag)
-    and has_cause(after, id, :doubt) == has_cause(before, id, :doubt)
-}
-
 proof fn causes_only_lessen(before: Collection, after: Collection, id: LotId) {
   require adds_protection(before, after), id < before.lots.size
 
@@ -156,60 +157,4 @@ proof fn other_causes_stay(before: Collection, after: Collection, bagged: LotId,
   parents_are_unchanged(before, after)
   loop_is_unchanged(before, after, id)
   blend_is_unchanged(before, after, id)
-}
-
-// The lots have the same names, and list the same parents.
-pub spec fn has_same_family(before: Collection, after: Collection) -> Bool {
-  after.lots.size == before.lots.size and every id, lot in before.lots {
-    after.lots[id].name == lot.name and after.lots[id].parents == lot.parents
-  }
-}
-
-pub proof fn loop_is_unchanged(before: Collection, after: Collection, id: LotId) {
-  require has_same_family(before, after), id < before.lots.size
-
-  claim is_in_loop(before.pedigree.parents, id) == is_in_loop(after.pedigree.parents, id)
-
-  parents_are_unchanged(before, after)
-  prove every parent in 0..before.lots.size {
-    comes_from(before.pedigree.parents, parent, id)
-      == comes_from(after.pedigree.parents, parent, id)
-  } by {
-    descent_is_unchanged(before, after, parent, id)
-  }
-}
-
-pub proof fn blend_is_unchanged(before: Collection, after: Collection, id: LotId) {
-  require has_same_family(before, after), id < before.lots.size
-  require every at, lot in before.lots {
-    after.lots[at].species == lot.species and after.lots[at].variety == lot.variety
-  }
-
-  claim is_unidentified_blend(before, id) == is_unidentified_blend(after, id)
-
-  parents_are_unchanged(before, after)
-}
-
-pub proof fn descent_is_unchanged(before: Collection, after: Collection, id: Int, source: Int) {
-  require has_same_family(before, after)
-
-  claim comes_from(before.pedigree.parents, id, source)
-    == comes_from(after.pedigree.parents, id, source)
-
-  parents_are_unchanged(before, after)
-  lineage.descent_is_kept(before.pedigree.parents, after.pedigree.parents, id, source)
-
-  // And the other way, so that no ancestor is gained.
-  lineage.descent_is_kept(after.pedigree.parents, before.pedigree.parents, id, source)
-}
-
-pub proof fn parents_are_unchanged(before: Collection, after: Collection) {
-  require has_same_family(before, after)
-
-  claim lineage.keeps_links(before.pedigree.parents, after.pedigree.parents)
-  claim lineage.keeps_links(after.pedigree.parents, before.pedigree.parents)
-
-  prove every child in 0..before.lots.size, parent in 0..before.lots.size {
-    before.pedigree.parents[child].has(parent) == after.pedigree.parents[child].has(parent)
-  }
 }
