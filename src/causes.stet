@@ -2,7 +2,7 @@
 import ./collection { Collection, listed_isolation }
 import ./lineage { is_in_loop }
 import ./pedigree { LotId }
-import ./pollen { Exposure }
+import ./pollen
 import ./records { Lot, unidentified }
 
 // A flag says that the records show a chance to cross, and a doubt that they can't rule one out.
@@ -48,10 +48,10 @@ fn flag_causes(collection: Collection, id: LotId) -> List<Cause> {
 
   lot = collection.lots[id]
   strangers = collection.pedigree.parents[id].filter(
-    parent => not is_same_variety(lot, collection.lots[parent])
+    parent => not is_same_species_and_variety(lot, collection.lots[parent])
   )
   strangers.map(parent => Cause.parent_of_other_variety(parent))
-    + neighbors(collection, id, :exposed).map(other => Cause.exposed_to(other))
+    + neighbor_causes(collection, id, :flag)
 }
 
 fn doubt_causes(collection: Collection, id: LotId) -> List<Cause> {
@@ -74,10 +74,12 @@ fn doubt_causes(collection: Collection, id: LotId) -> List<Cause> {
   unfinished = collection.pedigree.parents[id].filter(
     parent => parent != id and began_too_early(lot, collection.lots[parent])
   )
+
+  // These are appended one at a time, since the proof isn't found for a sum of five lists.
   causes += unlisted.map(name => Cause.unlisted_parent(name.text))
   causes += unfinished.map(parent => Cause.unfinished_parent(parent))
   causes += blend_causes(collection, id)
-  causes += neighbors(collection, id, :unresolved).map(other => doubt_about(collection, id, other))
+  causes += neighbor_causes(collection, id, :doubt)
 
   causes
 }
@@ -97,24 +99,59 @@ fn blend_causes(collection: Collection, id: LotId) -> List<Cause> {
   if lot.variety.key != unidentified { return [] }
 
   alike = collection.pedigree.parents[id].filter(
-    parent => parent != id and is_same_variety(lot, collection.lots[parent])
+    parent => parent != id and is_same_species_and_variety(lot, collection.lots[parent])
   )
   first = alike.first() else return []
   second = alike.first_where(parent => parent != first) else return []
   [:unidentified_blend(first, second)]
 }
 
-// The cause for an unresolved exposure, which only unidentified plantings can have to their own
-// variety.
-fn doubt_about(collection: Collection, id: LotId, other: LotId) -> Cause {
-  if is_same_variety(collection.lots[id], collection.lots[other]) {
-    :both_unidentified(other)
-  } else {
-    :maybe_exposed_to(other)
+fn neighbor_causes(collection: Collection, id: LotId, risk: Risk) -> List<Cause> {
+  require id < collection.lots.size
+  claim result.is_empty()
+    == not any other in 0..collection.lots.size { is_risky_neighbor(collection, id, other, risk) }
+  claim every cause in result { is_cause(collection, id, risk, cause) }
+  claim every cause: Cause {
+    if cause is :exposed_to(_) | :maybe_exposed_to(_) | :both_unidentified(_)
+        and is_cause(collection, id, risk, cause) {
+      result.has(cause)
+    }
   }
+
+  lot = collection.lots[id]
+  isolation = collection.isolation(lot)
+  candidates = collection.same_species(id)
+
+  // With `filter` in place of this loop, the proof comes and goes as other code changes. Making an
+  // optional cause for each pair, as `filter_map` would, is slower too.
+  var found = List<Cause>()
+  for done, other in candidates {
+    invariant every cause in found { is_cause(collection, id, risk, cause) }
+    invariant every earlier in candidates[..done] {
+      every cause in [
+        Cause.exposed_to(earlier),
+        :maybe_exposed_to(earlier),
+        :both_unidentified(earlier),
+      ] {
+        if is_cause(collection, id, risk, cause) { found.has(cause) }
+      }
+    }
+
+    invariant found.is_empty()
+      == not any earlier in candidates[..done] { is_risky_neighbor(collection, id, earlier, risk) }
+
+    match pollen.exposure(lot, collection.lots[other], isolation) {
+      :ruled_out => {}
+      :exposed => if risk is :flag { found.push(:exposed_to(other)) }
+      :maybe_exposed => if risk is :doubt { found.push(:maybe_exposed_to(other)) }
+      :both_unidentified => if risk is :doubt { found.push(:both_unidentified(other)) }
+    }
+  }
+
+  found
 }
 
-fn is_same_variety(a: Lot, b: Lot) -> Bool {
+fn is_same_species_and_variety(a: Lot, b: Lot) -> Bool {
   a.species.key == b.species.key and a.variety.key == b.variety.key
 }
 
@@ -122,30 +159,6 @@ fn is_same_variety(a: Lot, b: Lot) -> Bool {
 // wrong.
 fn began_too_early(lot: Lot, parent: Lot) -> Bool {
   lot.bloom.start is some(start) and parent.bloom.end is some(end) and start <= end
-}
-
-// Returns the lots to which this one had the given exposure.
-fn neighbors(collection: Collection, id: LotId, wanted: Exposure) -> List<LotId> {
-  require id < collection.lots.size, wanted is not :ruled_out
-  claim every other in result {
-    other < collection.lots.size and has_exposure(collection, id, other, wanted)
-  }
-
-  claim every other in 0..collection.lots.size {
-    if has_exposure(collection, id, other, wanted) { result.has(other) }
-  }
-
-  lot = collection.lots[id]
-  isolation = collection.isolation(lot)
-  candidates = collection.same_species(id)
-
-  // With `filter` in place of this loop, the proof comes and goes as other code changes.
-  var found = List<LotId>()
-  for other in candidates {
-    if pollen.exposure(lot, collection.lots[other], isolation) == wanted { found.push(other) }
-  }
-
-  found
 }
 
 // ## What counts as a cause
@@ -191,7 +204,7 @@ pub spec fn has_cause(collection: Collection, id: LotId, risk: Risk) -> Bool {
 
 pub spec fn is_suspect(collection: Collection, id: LotId) -> Bool {
   lot = collection.lots[id]
-  (any other in 0..collection.lots.size { has_exposure(collection, id, other, :exposed) })
+  (any other in 0..collection.lots.size { is_risky_neighbor(collection, id, other, :flag) })
     or any parent in collection.pedigree.parents[id] {
       collection.lots[parent].species.key != lot.species.key
         or collection.lots[parent].variety.key != lot.variety.key
@@ -210,7 +223,7 @@ pub spec fn is_doubtful(collection: Collection, id: LotId) -> Bool {
       is_unfinished_parent(collection, id, parent)
     })
     or is_unidentified_blend(collection, id)
-    or any other in 0..collection.lots.size { has_exposure(collection, id, other, :unresolved) }
+    or any other in 0..collection.lots.size { is_risky_neighbor(collection, id, other, :doubt) }
 }
 
 // The parent is another lot, and by the records it bloomed until this one's first day or later.
@@ -255,7 +268,11 @@ spec fn are_both_unidentified(collection: Collection, id: LotId, other: LotId) -
     and pollen.is_unidentified_pair(collection.lots[id], collection.lots[other])
 }
 
-spec fn has_exposure(collection: Collection, id: LotId, other: Int, wanted: Exposure) -> Bool {
+spec fn is_risky_neighbor(collection: Collection, id: LotId, other: Int, risk: Risk) -> Bool {
   lot = collection.lots[id]
-  pollen.exposure(lot, collection.lots[other], listed_isolation(collection, lot)) == wanted
+  exposure = pollen.exposure(lot, collection.lots[other], listed_isolation(collection, lot))
+  match risk {
+    :flag => exposure is :exposed
+    :doubt => exposure is :maybe_exposed | :both_unidentified
+  }
 }

@@ -3,43 +3,97 @@ import time { Date, days_between }
 import ./cages
 import ./records { Bloom, BloomDays, Days, Distance, Isolation, Location, Lot, unidentified }
 
-// It's unresolved if the answer depends on something that wasn't recorded.
-pub type Exposure = ruled_out | unresolved | exposed
+pub type Exposure =
+  | ruled_out
+  | exposed
+  | maybe_exposed      // the varieties differ, but a date, a location or the distance is missing
+  | both_unidentified  // pollen could have carried, and the varieties may or may not differ
 
 // Whether the other planting's pollen could have reached this lot's seed. `isolation` is that of
-// the lot's species.
-pub fn exposure(lot: Lot, other: Lot, isolation: Isolation) -> Exposure {
+// the lot's species. This runs for every pair of a species, so it and its larger steps are inline.
+pub inline fn exposure(lot: Lot, other: Lot, isolation: Isolation) -> Exposure {
   claim (result is :exposed) == was_exposed(lot, other, isolation)
   claim (result is :ruled_out) == was_isolated(lot, other, isolation)
+  claim (result is :both_unidentified)
+    == (is_unidentified_pair(lot, other) and not was_protected(lot, other, isolation))
 
-  if ends_before(lot.bloom, other.bloom) or ends_before(other.bloom, lot.bloom) {
-    return :ruled_out
-  }
+  // The tests that rule out the most for the least work come first. Only the lot's own bags help,
+  // since the rest of the other's flowers were open.
+  if bloomed_apart(lot.bloom, other.bloom) or lot.is_bagged { return :ruled_out }
 
-  // The other's bags don't help, since the rest of its flowers were open.
-  if lot.is_bagged { return :ruled_out }
+  varieties = compare_varieties(lot, other)
+  if varieties is :same { return :ruled_out }
 
-  // Two unidentified plantings may or may not be alike, but a planting is always like itself.
-  is_same_name = lot.variety.key == other.variety.key
-  if is_same_name and (lot.variety.key != unidentified or lot.name.key == other.name.key) {
-    return :ruled_out
-  }
-
-  // The species comes late for speed, since the caller has usually matched it already.
+  // The species comes late, since the caller has usually matched it already.
   is_near = is_in_reach(lot.location, other.location, isolation.distance)
-  if is_near == false or lot.species.key != other.species.key { return :ruled_out }
-
-  has_cage = isolation.cage_works and (lot.cage.is_used() or other.cage.is_used())
-  if has_cage or isolation.bloom_days is not none {
-    possible = possible_days(lot.bloom, other.bloom, isolation.bloom_days) else return :ruled_out
-    if has_cage and are_caged_throughout(lot, other, possible) { return :ruled_out }
+  if is_near == false
+      or lot.species.key != other.species.key
+      or not could_share_open_day(lot, other, isolation) {
+    return :ruled_out
   }
 
-  if is_same_name or is_near is none { return :unresolved }
+  if varieties is :both_unidentified {
+    :both_unidentified
+  } else if is_near == true and did_share_open_day(lot, other, isolation) {
+    :exposed
+  } else {
+    :maybe_exposed
+  }
+}
 
-  // A planting may not have used all its `bloom_days`, so only written dates can show an overlap.
-  days = shared_days(lot.bloom, other.bloom) else return :unresolved
-  if has_cage and are_caged_throughout(lot, other, days) { :unresolved } else { :exposed }
+type Varieties = same | different | both_unidentified
+
+// Two unidentified plantings may or may not be alike, but a planting is always like itself.
+inline fn compare_varieties(lot: Lot, other: Lot) -> Varieties {
+  if lot.variety.key != other.variety.key {
+    :different
+  } else if lot.variety.key == unidentified and lot.name.key != other.name.key {
+    :both_unidentified
+  } else {
+    :same
+  }
+}
+
+// Whether both could have been in flower on a day when neither was in a cage that works.
+inline fn could_share_open_day(lot: Lot, other: Lot, isolation: Isolation) -> Bool {
+  proved require not bloomed_apart(lot.bloom, other.bloom)
+  claim result == any day: Date {
+    could_bloom(lot.bloom, isolation.bloom_days, day)
+      and could_bloom(other.bloom, isolation.bloom_days, day)
+      and not was_caged(lot, other, isolation, day)
+  }
+
+  // This shortcut is only for speed. Blooms that weren't apart have a possible day in common, and
+  // only a cage or `bloom_days` can take it away.
+  has_cage = has_working_cage(lot, other, isolation)
+  if not has_cage and isolation.bloom_days is none {
+    spec later_start = max(
+      lot.bloom.start else records.all_days.first,
+      other.bloom.start else records.all_days.first,
+    )
+    prove could_bloom(lot.bloom, none, later_start) and could_bloom(other.bloom, none, later_start)
+    return true
+  }
+
+  possible_overlap(lot.bloom, other.bloom, isolation.bloom_days) is some(days)
+    and not (has_cage and are_caged_throughout(lot, other, days))
+}
+
+// Whether the records show both in flower on such a day. A planting may not have used all its
+// `bloom_days`, so only written dates count.
+inline fn did_share_open_day(lot: Lot, other: Lot, isolation: Isolation) -> Bool {
+  claim result == any day: Date {
+    was_in_bloom(lot.bloom, day)
+      and was_in_bloom(other.bloom, day)
+      and not was_caged(lot, other, isolation, day)
+  }
+
+  known_overlap(lot.bloom, other.bloom) is some(days)
+    and not (has_working_cage(lot, other, isolation) and are_caged_throughout(lot, other, days))
+}
+
+fn has_working_cage(lot: Lot, other: Lot, isolation: Isolation) -> Bool {
+  isolation.cage_works and (lot.cage.is_used() or other.cage.is_used())
 }
 
 // One cage protects both plantings, so they may take turns.
@@ -47,14 +101,13 @@ fn are_caged_throughout(lot: Lot, other: Lot, days: Days) -> Bool {
   cages.first_open_day(lot.cage, other.cage, days) is none
 }
 
-// The days on which both plantings could have been in flower, if there are any. As a call,
-// this slows a bed of cages by a tenth.
-inline fn possible_days(a: Bloom, b: Bloom, bloom_days: BloomDays?) -> Days? {
+// The days on which both plantings could have been in flower, if there are any.
+inline fn possible_overlap(a: Bloom, b: Bloom, bloom_days: BloomDays?) -> Days? {
   overlap(a.possible_days(bloom_days), b.possible_days(bloom_days))
 }
 
 // The days on which the records show both plantings in flower, if there are any.
-pub fn shared_days(a: Bloom, b: Bloom) -> Days? {
+pub fn known_overlap(a: Bloom, b: Bloom) -> Days? {
   claim if result is some(days) { days.first <= days.last }
   claim every day: Date {
     (result is some(days) and days.first <= day <= days.last)
@@ -70,8 +123,9 @@ fn overlap(a: Days, b: Days) -> Days? {
   if first <= last { Days { first, last } } else { none }
 }
 
-fn ends_before(first: Bloom, second: Bloom) -> Bool {
-  not records.is_in_order(second.start, first.end)
+// Whether the written dates show that one had finished before the other began.
+fn bloomed_apart(a: Bloom, b: Bloom) -> Bool {
+  not (records.is_in_order(b.start, a.end) and records.is_in_order(a.start, b.end))
 }
 
 // Returns none if too little is recorded to tell.
@@ -172,6 +226,8 @@ spec fn squared_gap(a: Location, b: Location) -> Int {
   north = a.y.units - b.y.units
   east * east + north * north
 }
+
+// ## Facts that follow from it
 
 pub proof fn sides_are_within_reach(a: Location, b: Location, limit: Distance) {
   require squared_gap(a, b) <= limit.units * limit.units

@@ -42,7 +42,7 @@ test "a lone start or end is a day in flower" {
 
 test "a planting with no dates shares no known day, even with the longest bloom" {
   endless = planting("Navy", at(1, 1), "0000-01-01", "9999-12-31")
-  expect exposure(planting("Pinto", at(0, 0), "", ""), endless, five_meters) == :unresolved
+  expect exposure(planting("Pinto", at(0, 0), "", ""), endless, five_meters) == :maybe_exposed
 }
 
 test "the same variety and other species are harmless" {
@@ -54,16 +54,16 @@ test "the same variety and other species are harmless" {
   ) == :ruled_out
 }
 
-test "missing data leaves it unresolved, unless the rest rules a cross out" {
-  expect to_navy(none) == :unresolved
-  expect to_navy(at(1, 1), "", "") == :unresolved
-  expect to_navy(at(1, 1), "2025-07-09", "") == :unresolved
-  expect to_navy(at(1, 1), "", "2025-07-21") == :unresolved
-  expect to_navy(none, "2025-07-15", "") == :unresolved
+test "missing data leaves it in doubt, unless the rest rules a cross out" {
+  expect to_navy(none) == :maybe_exposed
+  expect to_navy(at(1, 1), "", "") == :maybe_exposed
+  expect to_navy(at(1, 1), "2025-07-09", "") == :maybe_exposed
+  expect to_navy(at(1, 1), "", "2025-07-21") == :maybe_exposed
+  expect to_navy(none, "2025-07-15", "") == :maybe_exposed
   expect exposure(pinto(), planting("Navy", at(0, 0), "2025-07-15", ""), Isolation {})
-    == :unresolved
+    == :maybe_exposed
   expect exposure(pinto(), planting("Navy", at(9000, 0), "2025-07-10", "2025-07-20"), Isolation {})
-    == :unresolved
+    == :maybe_exposed
 
   expect to_navy(none, "2025-07-21", "") == :ruled_out
   expect to_navy(at(6, 0), "", "") == :ruled_out
@@ -79,7 +79,7 @@ fn with_bloom_days(bloom_days: BloomDays, ours: (Str, Str), theirs: (Str, Str)) 
 }
 
 test "a lone start and a lone end may meet halfway" {
-  expect with_bloom_days(60, ("2024-01-01", ""), ("", "2024-04-28")) == :unresolved
+  expect with_bloom_days(60, ("2024-01-01", ""), ("", "2024-04-28")) == :maybe_exposed
   expect with_bloom_days(60, ("2024-01-01", ""), ("", "2024-04-29")) == :ruled_out
 }
 
@@ -88,14 +88,14 @@ test "with a bloom_days of 1, a lone date is the whole bloom" {
   expect with_bloom_days(1, lone, ("2024-06-01", "2024-06-30")) == :ruled_out
   expect with_bloom_days(1, lone, ("2024-07-01", "2024-07-01")) == :exposed
   expect with_bloom_days(1, lone, ("2024-07-02", "2024-07-31")) == :ruled_out
-  expect with_bloom_days(1, lone, ("", "")) == :unresolved
+  expect with_bloom_days(1, lone, ("", "")) == :maybe_exposed
 }
 
 test "the longest bloom_days runs for 27 years, or to either end of the calendar" {
-  expect with_bloom_days(9999, ("2000-01-01", ""), ("2027-05-17", "")) == :unresolved
+  expect with_bloom_days(9999, ("2000-01-01", ""), ("2027-05-17", "")) == :maybe_exposed
   expect with_bloom_days(9999, ("2000-01-01", ""), ("2027-05-18", "")) == :ruled_out
-  expect with_bloom_days(9999, ("9999-12-01", ""), ("9999-12-31", "")) == :unresolved
-  expect with_bloom_days(9999, ("", "0000-01-31"), ("", "0000-01-01")) == :unresolved
+  expect with_bloom_days(9999, ("9999-12-01", ""), ("9999-12-31", "")) == :maybe_exposed
+  expect with_bloom_days(9999, ("", "0000-01-31"), ("", "0000-01-01")) == :maybe_exposed
 }
 
 test "the largest coordinates don't overflow" {

@@ -162,7 +162,7 @@ fn explain_exposure(collection: Collection, lot: Lot, other: Lot) -> Text {
   (some(here), some(there), some(limit)) = (lot.location, other.location, isolation.distance)
     else panic("an exposure has both locations and a distance")
   Days { first, last } =
-    pollen.shared_days(lot.bloom, other.bloom) else panic("an exposure has a shared day")
+    pollen.known_overlap(lot.bloom, other.bloom) else panic("an exposure has a shared day")
 
   proof pollen.sides_are_within_reach(here, there, limit)  // So gap_text can't overflow.
   days = if first == last { "on {first}" } else { "{first} to {last}" }

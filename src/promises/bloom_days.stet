@@ -5,6 +5,7 @@ import /src/causes
 import /src/collection { Collection, listed_isolation }
 import /src/lineage { comes_from }
 import /src/pedigree { LotId }
+import /src/pollen
 import /src/same_family {
   blend_is_unchanged, descent_is_unchanged, has_same_risks, loop_is_unchanged,
   parents_are_unchanged,
@@ -65,6 +66,13 @@ proof fn dated_causes_stay(before: Collection, after: Collection, id: LotId) {
   require changes_only_bloom_days(before, after), is_fully_dated(before), id < before.lots.size
 
   claim has_same_risks(before, after, id)
+
+  // No neighbor becomes more or less of a risk.
+  spec lot = before.lots[id]
+  prove every other in before.lots {
+    pollen.exposure(lot, other, listed_isolation(after, lot))
+      == pollen.exposure(lot, other, listed_isolation(before, lot))
+  }
 
   parents_are_unchanged(before, after)
   loop_is_unchanged(before, after, id)
