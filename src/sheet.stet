@@ -8,8 +8,11 @@ pub data Mistake { line: Int, message: Text }
 // Every mistake that was found in one file, in order.
 pub data BadSheet { mistakes: List<Mistake> }
 
-// What a row's handler fails with. The rows after it are still read.
+// A mistake in one row, which its handler can also fail with. The rows after it are still read.
 pub data BadRow { message: Text }
+
+// A mistake that ends the reading, and so is the last to be listed.
+data Unreadable { line: Int, message: Text }
 
 pub type Row { reader: read csv.Reader, names: [Text] }
 
@@ -30,36 +33,32 @@ pub fn Row.required(self, column: Str) -> Text {
 // Passes on each row that isn't blank. The header has to name all of `columns`, in any order and
 // any case, and may have others.
 pub fn each_row(text: Str, columns: [Str], handle: fn(Row) fails BadRow) {
-  // A crash can leave zeros in place of any number of rows.
-  if text.find(0) is some(at) {
-    message = "the file has a zero byte, so it's damaged or isn't UTF-8"
-    fail BadSheet { mistakes: [Mistake { line: text[..at].count("\n") + 1, message }] }
-  }
-
   var mistakes = List<Mistake>()
   {
+    refuse_zero_byte(text)
+
     // A `named_reader` would judge the header and the rows before blank ones could be skipped.
     var reader = csv.reader(text, ',')
     names = read_header(edit reader, columns)
     while next_row(edit reader) {
-      if check_quotes(reader) is some(mistake) {
-        mistakes.push(mistake)
-        continue
-      }
-
-      if reader.row.size != names.size {
-        fail csv.ParseError { line: reader.line, kind: :wrong_cell_count }
-      }
-
-      handle(Row { reader, names }) catch bad {
+      handle(whole_row(reader, names)) catch BadRow(bad) {
         mistakes.push(Mistake { line: reader.line, message: bad.message })
       }
     }
-  } catch csv.ParseError(e) {
-    mistakes.push(Mistake { line: e.line, message: "{e.kind.message()}" })
+  } catch Unreadable(last) {
+    mistakes.push(Mistake { line: last.line, message: last.message })
   }
 
   if not mistakes.is_empty() { fail BadSheet { mistakes } }
+}
+
+// A crash can leave zeros in place of any number of rows.
+fn refuse_zero_byte(text: Str) {
+  at = text.find(0) else return
+  fail Unreadable {
+    line: text[..at].count("\n") + 1,
+    message: "the file has a zero byte, so it's damaged or isn't UTF-8",
+  }
 }
 
 // Returns the key of each column's name.
@@ -70,41 +69,53 @@ fn read_header(edit reader: csv.Reader, columns: [Str]) -> List<Text> {
     []
   }
 
-  if check_quotes(reader) is some(mistake) { fail BadSheet { mistakes: [mistake] } }
+  line = reader.line
+  if reader.row.any(cell => could_hide_row(cell)) {
+    fail Unreadable { line, message: hidden_row_message }
+  }
 
   named = names.filter(name => not name.is_empty())
   if Set.of(named).size < named.size {
-    fail csv.ParseError { line: reader.line, kind: :duplicate_column }
+    fail Unreadable { line, message: "two columns have the same name" }
   }
 
   missing = columns.filter(column => not names.any(name => name == column))
   if not missing.is_empty() {
-    message = "the header lacks {missing.join(", ")}"
-    fail BadSheet { mistakes: [Mistake { line: reader.line, message }] }
+    fail Unreadable { line, message: "the header lacks {missing.join(", ")}" }
   }
 
   names
 }
 
-// Two stray quotes, such as ditto marks, are valid CSV, and make one cell of all that's between
-// them. No file can say whether they were meant, so any cell that could hold a row is a mistake.
-fn check_quotes(reader: csv.Reader) -> Mistake? {
-  if not reader.row.any(cell => cell.has(',') and (cell.has('\n') or cell.has('\r'))) {
-    return none
+// Returns the reader's row, if it's sure to be just one, with a cell for each column.
+fn whole_row(reader: csv.Reader, names: [Text]) -> Row {
+  if reader.row.any(cell => could_hide_row(cell)) { fail BadRow { message: hidden_row_message } }
+
+  if reader.row.size != names.size {
+    fail Unreadable {
+      line: reader.line,
+      message: "a row has a different number of cells than the header",
+    }
   }
 
-  Mistake {
-    line: reader.line,
-    message: "a quoted cell has both a comma and a line break: "
-      + "remove any stray quote marks, or put the cell on one line",
-  }
+  Row { reader, names }
 }
+
+// Two stray quotes, such as ditto marks, are valid CSV, and make one cell of all that's between
+// them. No file can say whether they were meant, so any cell that could hold a row is a mistake.
+fn could_hide_row(cell: Str) -> Bool { cell.has(',') and (cell.has('\n') or cell.has('\r')) }
+
+const hidden_row_message = "a quoted cell has both a comma and a line break: "
+  + "remove any stray quote marks, or put the cell on one line"
 
 // Moves to the next row that isn't blank, and says whether there is one.
 fn next_row(edit reader: csv.Reader) -> Bool {
-  while reader.next() {
+  loop {
+    has_row = reader.next() catch e {
+      fail Unreadable { line: e.line, message: "{e.kind.message()}" }
+    }
+
+    if not has_row { return false }
     if not reader.row.all(cell => spelling.looks_blank(cell)) { return true }
   }
-
-  false
 }
