@@ -1,6 +1,7 @@
 // Builds records for tests, from rows as a user would write them.
 import ./collection { Collection }
 import ./reading
+import ./sheet { BadSheet }
 
 pub const header = "lot,parents,species,variety,x_m,y_m,bloom_start,bloom_end\n"
 pub const isolation = "species,distance_m\nsquash,800\nbean,6\n"
@@ -16,4 +17,20 @@ pub fn lots_file(rows: [Str], more_columns: [Str] = []) -> Text {
 
 pub fn collection_of(rows: [Str]) -> Collection {
   Collection(reading.read_lots(lots_file(rows)), reading.read_isolations(isolation))
+}
+
+// Each mistake in a lots file, after its line number.
+pub fn lot_mistakes(text: Str) -> List<Text> {
+  _ = reading.read_lots(text) catch bad { return describe(bad) }
+  []
+}
+
+// The same, for an isolation file.
+pub fn isolation_mistakes(text: Str) -> List<Text> {
+  _ = reading.read_isolations(text) catch bad { return describe(bad) }
+  []
+}
+
+fn describe(bad: BadSheet) -> List<Text> {
+  bad.mistakes.map(mistake => "{mistake.line}: {mistake.message}")
 }

@@ -1,26 +1,13 @@
-import ./examples { header, lots_file, quotes_message, zeros_message }
-import ./sheet { BadSheet, Mistake }
-
-fn lot_mistakes(rows: [Str]) -> List<Text> {
-  _ = read_lots(lots_file(rows)) catch bad { return describe(bad) }
-  []
+import ./examples {
+  header, isolation_mistakes, lot_mistakes, lots_file, quotes_message, zeros_message,
 }
 
-fn distance_mistakes(text: Str) -> List<Text> {
-  _ = read_isolations(text) catch bad { return describe(bad) }
-  []
-}
-
-fn describe(bad: BadSheet) -> List<Text> {
-  bad.mistakes.map(mistake => "{mistake.line}: {mistake.message}")
-}
-
-test "distances are read as a spreadsheet saves them" {
-  distances = read_isolations(
+test "an isolation file is read as a spreadsheet saves it" {
+  isolations = read_isolations(
     "\u{feff}Notes, Distance_M ,Species\r\n\"wind, mostly\",1600, Zea Mays \r\n,,\r\n,0.5,Pea\r\n"
   )
-  expect distances.size == 2
-  expect distances["zea mays"].distance == 1600 and distances["pea"].distance == 0.5
+  expect isolations.size == 2
+  expect isolations["zea mays"].distance == 1600 and isolations["pea"].distance == 0.5
 }
 
 // Each species as it's typed, and the key that it has to be filed under.
@@ -39,10 +26,11 @@ test "each species gets the distance on its own row" (lengths: [u32?; 4], is_rev
 
   if is_reversed { rows.reverse() }
 
-  distances = read_isolations("distance_m,species\n" + rows.join(""))
-  expect distances.size == 4
+  isolations = read_isolations("distance_m,species\n" + rows.join(""))
+  expect isolations.size == 4
   for at, (_, key) in spellings {
-    expect distances[key].distance.map(distance => distance.units) == lengths[at].map(mm => Int(mm))
+    expect isolations[key].distance.map(distance => distance.units)
+      == lengths[at].map(mm => Int(mm))
   }
 }
 
@@ -59,7 +47,7 @@ test "cage_works is read in any case, with or without a distance" {
 
 test "any other cage_works is a mistake, with or without a distance" {
   cell = each("y", "true", "yes no", "2024-07-01")
-  expect distance_mistakes("species,distance_m,cage_works\npea,{each("3", "")},{cell}\n")
+  expect isolation_mistakes("species,distance_m,cage_works\npea,{each("3", "")},{cell}\n")
     == ["2: cage_works is \"{cell}\", but should be yes or no"]
 }
 
@@ -85,12 +73,12 @@ test "any other bloom_days is a mistake, with or without a distance" {
     "60 days",
     "٦٠",
   )
-  expect distance_mistakes("species,distance_m,bloom_days\npea,{each("3", "")},\"{cell}\"\n")
+  expect isolation_mistakes("species,distance_m,bloom_days\npea,{each("3", "")},\"{cell}\"\n")
     == ["2: bloom_days is \"{cell}\", but should be a whole number from 1 to 9999"]
 }
 
-test "every mistake in the distances is listed with its line" {
-  expect distance_mistakes("species,distance_m\npea,3\nPEA,4\n,5\nbean,-1\ncorn,far\nkale\n") == [
+test "every mistake in an isolation file is listed with its line" {
+  expect isolation_mistakes("species,distance_m\npea,3\nPEA,4\n,5\nbean,-1\ncorn,far\nkale\n") == [
     "3: PEA is already listed on line 2",
     "4: species is blank",
     "5: distance_m is negative",
@@ -100,33 +88,33 @@ test "every mistake in the distances is listed with its line" {
 }
 
 test "a file without the right header is refused" {
-  expect distance_mistakes("") == ["1: the header lacks species, distance_m"]
-  expect distance_mistakes("species,feet\n") == ["1: the header lacks distance_m"]
+  expect isolation_mistakes("") == ["1: the header lacks species, distance_m"]
+  expect isolation_mistakes("species,feet\n") == ["1: the header lacks distance_m"]
 }
 
 test "two columns can't have the same name, unless it's blank" {
-  expect distance_mistakes("species,distance_m,{each("Species", "notes,Notes")}\n")
+  expect isolation_mistakes("species,distance_m,{each("Species", "notes,Notes")}\n")
     == ["1: two columns have the same name"]
-  expect distance_mistakes("species,distance_m,,\npea,3,,\n").is_empty()
+  expect isolation_mistakes("species,distance_m,,\npea,3,,\n").is_empty()
 }
 
 test "columns that differ in an apostrophe aren't repeats" {
-  expect distance_mistakes("species,distance_m,Jo's,Jo’s\npea,3,,\n").is_empty()
+  expect isolation_mistakes("species,distance_m,Jo's,Jo’s\npea,3,,\n").is_empty()
 }
 
 test "blank lines and unnamed columns may have spaces in them" {
-  expect distance_mistakes("species,distance_m, , \npea,3, , \n").is_empty()
-  expect distance_mistakes("species,distance_m\npea,3\n \n").is_empty()
+  expect isolation_mistakes("species,distance_m, , \npea,3, , \n").is_empty()
+  expect isolation_mistakes("species,distance_m\npea,3\n \n").is_empty()
 }
 
 test "the zeros that a crash leaves in a file aren't blank" {
-  expect distance_mistakes("species,distance_m\npea,3\n\u{0}\u{0}\u{0}") == ["3: {zeros_message}"]
-  expect distance_mistakes("species,distance_m\npea,\u{0}\u{0}\u{0}") == ["2: {zeros_message}"]
+  expect isolation_mistakes("species,distance_m\npea,3\n\u{0}\u{0}\u{0}") == ["3: {zeros_message}"]
+  expect isolation_mistakes("species,distance_m\npea,\u{0}\u{0}\u{0}") == ["2: {zeros_message}"]
 }
 
 test "the header is the first row that isn't blank" {
-  expect distance_mistakes("\n\nspecies,feet\n") == ["3: the header lacks distance_m"]
-  expect distance_mistakes(",\nspecies,distance_m\npea,3\n").is_empty()
+  expect isolation_mistakes("\n\nspecies,feet\n") == ["3: the header lacks distance_m"]
+  expect isolation_mistakes(",\nspecies,distance_m\npea,3\n").is_empty()
 }
 
 table Blank | cell: Str {
@@ -159,9 +147,9 @@ test "blank rows and unnamed columns change nothing but the line numbers" (
 
   text = lines.join("\n")
   if is_header_bad {
-    expect distance_mistakes(text) == ["{line_numbers[0]}: the header lacks distance_m"]
+    expect isolation_mistakes(text) == ["{line_numbers[0]}: the header lacks distance_m"]
   } else if is_row_bad {
-    expect distance_mistakes(text) == ["{line_numbers[2]}: distance_m is negative"]
+    expect isolation_mistakes(text) == ["{line_numbers[2]}: distance_m is negative"]
   } else {
     expect read_isolations(text) == read_isolations(rows.join("\n"))
   }
@@ -209,19 +197,22 @@ test "a name is known by the words that can be seen, in every column" (pieces: L
   typed = "\"{pieces.map(piece => piece.typed).join("")}\""
   seen = pieces.map(piece => piece.seen).join("").words().list().join(" ")
   row = "{typed},{typed},{typed},{typed},,,,"
-  distances = "species,distance_m\n{typed},6\n"
+  isolation = "species,distance_m\n{typed},6\n"
   if seen.is_empty() {
-    expect lot_mistakes(["{typed},,bean,Pinto,,,,", "B,,{typed},Pinto,,,,", "C,,bean,{typed},,,,"])
-        .map(mistake => mistake.cut(' ').1 else "")
+    expect lot_mistakes(lots_file([
+      "{typed},,bean,Pinto,,,,",
+      "B,,{typed},Pinto,,,,",
+      "C,,bean,{typed},,,,",
+    ])).map(mistake => mistake.cut(' ').1 else "")
       == ["lot is blank", "species is blank", "variety is blank"]
     expect read_lots(lots_file(["A,{typed},bean,Pinto,,,,"]))[0].parents.is_empty()
     expect read_lots(lots_file(["A,\"B;{typed[1..]},bean,Pinto,,,,"]))[0].parents == [Name("B")]
-    expect distance_mistakes(distances) == ["2: species is blank"]
+    expect isolation_mistakes(isolation) == ["2: species is blank"]
   } else {
     [lot] = read_lots(lots_file([row])) else panic("there's one")
     expect lot.name.key == seen and lot.species.key == seen and lot.variety.key == seen
     expect lot.parents.map(parent => parent.key) == [seen]
-    expect read_isolations(distances).keys() == [seen]
+    expect read_isolations(isolation).keys() == [seen]
   }
 }
 
@@ -241,8 +232,8 @@ test "blank dates are missing, and so is half a location" {
   expect lot.bloom == Bloom { start: none, end: none }
 }
 
-test "every mistake in the lots is listed with its line" {
-  expect lot_mistakes([
+test "every mistake in a lots file is listed with its line" {
+  expect lot_mistakes(lots_file([
     "A,,bean,Pinto,0,0,2025-07-01,2025-07-01",
     "a,,bean,Pinto,0,0,,",
     ",,bean,Pinto,0,0,,",
@@ -252,7 +243,7 @@ test "every mistake in the lots is listed with its line" {
     "F,,bean,Pinto,,45.12345,,",
     "G,,bean,Pinto,0,0,2025-02-29,",
     "H,,bean,Pinto,0,0,2025-07-02,2025-07-01",
-  ])
+  ]))
     == [
       "3: a is already listed on line 2",
       "4: lot is blank",
@@ -423,13 +414,11 @@ test "a note can't have both a comma and a line break, in any column" {
     "wet, cold\rthen dry",
     ",\n",
   )
-  expect read_lots(file_with_note(note, each(0..=8))) fails BadSheet {
-    mistakes: [Mistake { line: 2, message: quotes_message }],
-  }
+  expect lot_mistakes(file_with_note(note, each(0..=8))) == ["2: {quotes_message}"]
 }
 
 test "a row with such a cell is listed by its first line, among the other mistakes" {
-  expect distance_mistakes(
+  expect isolation_mistakes(
     "species,distance_m,notes\npea,-3,\"a\nb\"\n\",6,\n\",8,\nkale,\"9,\n\"\ncorn,-1,\n"
   )
     == [
@@ -441,12 +430,12 @@ test "a row with such a cell is listed by its first line, among the other mistak
 }
 
 test "a column's name may have commas or line breaks, but not both" {
-  expect distance_mistakes("species,distance_m,\"a,b\",\"c\nd\"\npea,3,\"e\nf\",\"g,h\"\n")
+  expect isolation_mistakes("species,distance_m,\"a,b\",\"c\nd\"\npea,3,\"e\nf\",\"g,h\"\n")
     .is_empty()
-  expect distance_mistakes("\nspecies,\"distance_m\npea,3\"\nbean,6\n") == ["2: {quotes_message}"]
+  expect isolation_mistakes("\nspecies,\"distance_m\npea,3\"\nbean,6\n") == ["2: {quotes_message}"]
 }
 
-fn caged_file(cell: Str) -> Text { "{header.trim()},Caged\nA,,bean,Pinto,,,,,\"{cell}\"\n" }
+fn caged_file(cell: Str) -> Text { lots_file(["A,,bean,Pinto,,,,,\"{cell}\""], ["Caged"]) }
 
 fn july(first: Int, last: Int) -> Days {
   Days {
@@ -482,11 +471,6 @@ test "any other caged cell is a mistake" {
     "2024-07-01, 2024-07-20",
     "2024-07-01 to 2024-07-20 to 2024-07-25",
   )
-  _ = read_lots(caged_file(cell)) catch bad {
-    hint = "yes, no or periods such as 2026-07-01 to 2026-07-20; 2026-07-25"
-    expect describe(bad) == ["2: caged is \"{cell}\", but should be {hint}"]
-    return
-  }
-
-  panic("{cell} was accepted")
+  hint = "yes, no or periods such as 2026-07-01 to 2026-07-20; 2026-07-25"
+  expect lot_mistakes(caged_file(cell)) == ["2: caged is \"{cell}\", but should be {hint}"]
 }
