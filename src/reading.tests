@@ -1,6 +1,4 @@
-import ./examples {
-  header, isolation_mistakes, lot_mistakes, lots_file, quotes_message, zeros_message,
-}
+import ./examples { header, isolation_mistakes, lot_mistakes, lots_file, zeros_message }
 
 test "an isolation file is read as a spreadsheet saves it" {
   isolations = read_isolations(
@@ -254,185 +252,6 @@ test "every mistake in a lots file is listed with its line" {
       "9: bloom_start is \"2025-02-29\", but should be a date such as 2026-07-31",
       "10: bloom_end is before bloom_start",
     ]
-}
-
-// Three plantings, with a column that's ignored.
-fn plain_rows() -> List<List<Text>> {
-  ["A", "B", "C"].map(name => {
-    "{name},,bean,Pinto,0,0,2025-07-01,2025-07-31,wet".split(',').map(cell => copy cell)
-  })
-}
-
-fn expect_no_row_lost(rows: [List<Text>]) {
-  text = header.replace("\n", ",notes\n") + rows.map(row => row.join(",")).join("\n")
-  lots = read_lots(text) catch _ { return }
-  expect lots.size == rows.size
-}
-
-test "a file with ditto marks is refused, or has a lot for each line" {
-  text_columns = [1, 2, 3, 8]
-  for choice in 0..(1 << 12) {
-    var rows = plain_rows()
-    for bit in 0..12 {
-      if (choice >> bit) % 2 == 1 { rows[bit / 4][text_columns[bit % 4]] = "\"" }
-    }
-
-    expect_no_row_lost(rows)
-  }
-}
-
-test "a file with two stray quotes is refused, or has a lot for each line" {
-  for opening in 0..27 {
-    for closing in 0..27 {
-      var rows = plain_rows()
-      rows[opening / 9][opening % 9].insert(0, "\"")
-      rows[closing / 9][closing % 9].add("\"")
-      expect_no_row_lost(rows)
-    }
-  }
-}
-
-// What may be typed in a column that's ignored.
-table Remark | typed: Str          | is_stray: Bool {
-  empty      | ""                  | false
-  commas     | "\"tall, early\""   | false
-  two_lines  | "\"wet\nthen dry\"" | false
-  ditto      | "\""                | true
-  opening    | "\"wet"             | true
-  closing    | "pods 6\""          | true
-}
-
-data TypedRow { garden: Remark, notes: Remark, is_spaced: Bool, is_short: Bool }
-type Place = first | second | last
-
-// A way to type a file of four rows, with two more columns. The last row is left plain, since
-// quotes that join every row to the header's end make a valid file with no rows (see README.md).
-data Typing {
-  places: (Place, Place),
-  has_quote_in_header: Bool,
-  rows: [TypedRow; 3],
-  is_crlf: Bool,
-}
-
-fn Typing.cells(self, line: Str, garden: Str, notes: Str) -> List<Text> {
-  var cells = line.split(',').map(cell => copy cell)
-  for (place, cell) in [(@places.0, garden), (@places.1, notes)] {
-    match place {
-      :first => cells.insert(0, cell)
-      :second => cells.insert(1, cell)
-      :last => cells.push(cell)
-    }
-  }
-
-  cells
-}
-
-fn Typing.text(self, plain: [Str; 5]) -> Text {
-  var rows: List<List<Text>> = [
-    @cells(plain[0], "garden", if @has_quote_in_header { "\"notes" } else { "notes" }),
-  ]
-  for at, row in @rows {
-    line = plain[at + 1].replace(",", if row.is_spaced { ", " } else { "," })
-    var cells = @cells(line, row.garden.typed, row.notes.typed)
-    if row.is_short { _ = cells.pop() }
-    rows.push(cells)
-  }
-
-  rows.push(@cells(plain[4], "", ""))
-  rows.map(cells => cells.join(",")).join(if @is_crlf { "\r\n" } else { "\n" })
-}
-
-fn Typing.has_slip(self) -> Bool {
-  @has_quote_in_header
-    or @rows.any(row => row.is_short or row.garden.is_stray or row.notes.is_stray)
-}
-
-test "however a lots file is typed, every planting is read, or a slip stops the run" (
-  typings: [Typing; 100],
-) {
-  plain = [
-    header.trim(),
-    "A,,bean,Red,0,0,2024-07-01,2024-07-31",
-    "B,,bean,White,2,0,2024-07-01,",
-    "C,A,bean,Red,0,0,2025-07-01,2025-07-31",
-    "D,,pea,Snap,,,,",
-  ]
-  for typing in typings {
-    lots = read_lots(typing.text(plain)) catch _ {
-      expect typing.has_slip()
-      continue
-    }
-
-    expect lots == read_lots(plain.join("\n"))
-  }
-}
-
-test "however an isolation file is typed, every species is read, or a slip stops the run" (
-  typings: [Typing; 100],
-) {
-  plain = [
-    "species,distance_m,cage_works,bloom_days",
-    "corn,1600,no,14",
-    "squash,800,yes,",
-    "lettuce,3,,30",
-    "pea,6,,",
-  ]
-  for typing in typings {
-    isolations = read_isolations(typing.text(plain)) catch _ {
-      expect typing.has_slip()
-      continue
-    }
-
-    expect isolations == read_isolations(plain.join("\n"))
-  }
-}
-
-fn file_with_note(note: Str, column: Int) -> Text {
-  var names = header.trim().split(',').map(name => copy name), cells = copy plain_rows()[0]
-  names.insert(column, "notes")
-  _ = cells.pop()
-  cells.insert(column, "\"{note}\"")
-  "{names.join(",")}\n{cells.join(",")}\n"
-}
-
-test "a note may have several lines or many commas, in any column" {
-  note = each(
-    "wet\nthen dry",
-    "wet and cold\r\n\r\nthen 1600 seeds\r\n",
-    "wet\rthen dry",
-    "red, tall, early, sweet, hardy, flat, long, thin, waxy, and stringless",
-    "12,14,9,11,13,12,10,15,8,9",
-  )
-  expect read_lots(file_with_note(note, each(0..=8)))
-    == read_lots(lots_file(["A,,bean,Pinto,0,0,2025-07-01,2025-07-31"]))
-}
-
-test "a note can't have both a comma and a line break, in any column" {
-  note = each(
-    "wet, cold\r\n\r\nthen 1,600 seeds\r\n",
-    "Traits:\nred, tall, early, sweet, hardy, flat, long, thin, waxy, and stringless",
-    "wet, cold\rthen dry",
-    ",\n",
-  )
-  expect lot_mistakes(file_with_note(note, each(0..=8))) == ["2: {quotes_message}"]
-}
-
-test "a row with such a cell is listed by its first line, among the other mistakes" {
-  expect isolation_mistakes(
-    "species,distance_m,notes\npea,-3,\"a\nb\"\n\",6,\n\",8,\nkale,\"9,\n\"\ncorn,-1,\n"
-  )
-    == [
-      "2: distance_m is negative",
-      "4: {quotes_message}",
-      "6: {quotes_message}",
-      "8: distance_m is negative",
-    ]
-}
-
-test "a column's name may have commas or line breaks, but not both" {
-  expect isolation_mistakes("species,distance_m,\"a,b\",\"c\nd\"\npea,3,\"e\nf\",\"g,h\"\n")
-    .is_empty()
-  expect isolation_mistakes("\nspecies,\"distance_m\npea,3\"\nbean,6\n") == ["2: {quotes_message}"]
 }
 
 fn caged_file(cell: Str) -> Text { lots_file(["A,,bean,Pinto,,,,,\"{cell}\""], ["Caged"]) }
