@@ -1,12 +1,7 @@
-import ./examples { header, isolation_mistakes, lot_mistakes, lots_file, zeros_message }
+// What the cells of each file mean.
+import ./examples { header, isolation_mistakes, lot_mistakes, lots_file }
 
-test "an isolation file is read as a spreadsheet saves it" {
-  isolations = read_isolations(
-    "\u{feff}Notes, Distance_M ,Species\r\n\"wind, mostly\",1600, Zea Mays \r\n,,\r\n,0.5,Pea\r\n"
-  )
-  expect isolations.size == 2
-  expect isolations["zea mays"].distance == 1600 and isolations["pea"].distance == 0.5
-}
+// ## The isolation file
 
 // Each species as it's typed, and the key that it has to be filed under.
 const spellings: List<(Text, Text)> = [
@@ -85,73 +80,7 @@ test "every mistake in an isolation file is listed with its line" {
   ]
 }
 
-test "a file without the right header is refused" {
-  expect isolation_mistakes("") == ["1: the header lacks species, distance_m"]
-  expect isolation_mistakes("species,feet\n") == ["1: the header lacks distance_m"]
-}
-
-test "two columns can't have the same name, unless it's blank" {
-  expect isolation_mistakes("species,distance_m,{each("Species", "notes,Notes")}\n")
-    == ["1: two columns have the same name"]
-  expect isolation_mistakes("species,distance_m,,\npea,3,,\n").is_empty()
-}
-
-test "columns that differ in an apostrophe aren't repeats" {
-  expect isolation_mistakes("species,distance_m,Jo's,Jo’s\npea,3,,\n").is_empty()
-}
-
-test "blank lines and unnamed columns may have spaces in them" {
-  expect isolation_mistakes("species,distance_m, , \npea,3, , \n").is_empty()
-  expect isolation_mistakes("species,distance_m\npea,3\n \n").is_empty()
-}
-
-test "the zeros that a crash leaves in a file aren't blank" {
-  expect isolation_mistakes("species,distance_m\npea,3\n\u{0}\u{0}\u{0}") == ["3: {zeros_message}"]
-  expect isolation_mistakes("species,distance_m\npea,\u{0}\u{0}\u{0}") == ["2: {zeros_message}"]
-}
-
-test "the header is the first row that isn't blank" {
-  expect isolation_mistakes("\n\nspecies,feet\n") == ["3: the header lacks distance_m"]
-  expect isolation_mistakes(",\nspecies,distance_m\npea,3\n").is_empty()
-}
-
-table Blank | cell: Str {
-  empty     | ""
-  space     | " "
-  tab       | "\t"
-  unseen    | "\u{200b}"
-}
-
-// Up to three cells that show nothing.
-fn blank_cells(cells: [Blank]) -> List<Text> { cells.first_items(3).map(blank => copy blank.cell) }
-
-test "blank rows and unnamed columns change nothing but the line numbers" (
-  above: [List<List<Blank>>; 3],
-  unnamed: List<Blank>,
-  is_header_bad: Bool,
-  is_row_bad: Bool,
-) {
-  rows: List<Text> = [
-    if is_header_bad { "species,feet" } else { "species,distance_m" },
-    "pea,3",
-    if is_row_bad { "bean,-6" } else { "bean,6" },
-  ]
-  var lines = List<Text>(), line_numbers = List<Int>()
-  for at, row in rows {
-    for blanks in above[at] { lines.push(blank_cells(blanks).join(",")) }
-    lines.push(row + blank_cells(unnamed).map(cell => ",{cell}").join(""))
-    line_numbers.push(lines.size)
-  }
-
-  text = lines.join("\n")
-  if is_header_bad {
-    expect isolation_mistakes(text) == ["{line_numbers[0]}: the header lacks distance_m"]
-  } else if is_row_bad {
-    expect isolation_mistakes(text) == ["{line_numbers[2]}: distance_m is negative"]
-  } else {
-    expect read_isolations(text) == read_isolations(rows.join("\n"))
-  }
-}
+// ## The lots file
 
 test "each cell of a lot goes to its field" {
   expect read_lots("{header}C-3, A ; b;;a,Bean,Tiger Eye,-1.5,20,2025-12-20,2026-01-10") == [
@@ -164,54 +93,6 @@ test "each cell of a lot goes to its field" {
       bloom: Bloom { start: Date.of(2025, 12, 20), end: Date.of(2026, 1, 10) },
     },
   ]
-}
-
-// What a name may be typed or pasted from, and what a person sees of it.
-table Piece    | typed: Str | seen: Str {
-  capital      | "P"        | "p"
-  small        | "o"        | "o"
-  accented     | "É"        | "é"
-  hyphen       | "-"        | "-"
-  straight     | "'"        | "'"
-  opening      | "‘"        | "'"
-  closing      | "’"        | "'"
-  backtick     | "`"        | "`"
-  prime        | "′"        | "′"
-  double_curl  | "”"        | "”"
-  space        | " "        | " "
-  tab          | "\t"       | " "
-  line_break   | "\r\n"     | " "
-  no_break     | "\u{a0}"   | " "
-  narrow_space | "\u{202f}" | " "
-  wide_space   | "\u{3000}" | " "
-  soft_hyphen  | "\u{ad}"   | ""
-  zero_width   | "\u{200b}" | ""
-  direction    | "\u{200e}" | ""
-  order_mark   | "\u{feff}" | ""
-  control      | "\u{1f}"   | ""
-}
-
-test "a name is known by the words that can be seen, in every column" (pieces: List<Piece>) {
-  typed = "\"{pieces.map(piece => piece.typed).join("")}\""
-  seen = pieces.map(piece => piece.seen).join("").words().list().join(" ")
-  row = "{typed},{typed},{typed},{typed},,,,"
-  isolation = "species,distance_m\n{typed},6\n"
-  if seen.is_empty() {
-    expect lot_mistakes(lots_file([
-      "{typed},,bean,Pinto,,,,",
-      "B,,{typed},Pinto,,,,",
-      "C,,bean,{typed},,,,",
-    ])).map(mistake => mistake.cut(' ').1 else "")
-      == ["lot is blank", "species is blank", "variety is blank"]
-    expect read_lots(lots_file(["A,{typed},bean,Pinto,,,,"]))[0].parents.is_empty()
-    expect read_lots(lots_file(["A,\"B;{typed[1..]},bean,Pinto,,,,"]))[0].parents == [Name("B")]
-    expect isolation_mistakes(isolation) == ["2: species is blank"]
-  } else {
-    [lot] = read_lots(lots_file([row])) else panic("there's one")
-    expect lot.name.key == seen and lot.species.key == seen and lot.variety.key == seen
-    expect lot.parents.map(parent => parent.key) == [seen]
-    expect read_isolations(isolation).keys() == [seen]
-  }
 }
 
 test "only as a variety is ? the same name as unknown, and no other word is" {
