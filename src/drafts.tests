@@ -40,8 +40,8 @@ const calendar: List<Text> = [
   "2025-01-01", "9999-12-30",
 ]
 
-// All of time, cut into those days and the gaps between them. A bloom includes a stretch if it runs
-// from day `from` to day `to`, where 0 is before any in the calendar, and 10 after any.
+// All of time, cut into those days and the times between them. A bloom includes a stretch if it
+// runs from day `from` to day `to`, where 0 is before any in the calendar, and 10 after any.
 pub table Stretch | from: Int | to: Int | first: Str   | last: Str {
   before          | 0         | 1       | "0000-01-01" | "0999-12-30"
   day_1           | 1         | 1       | "0999-12-31" | "0999-12-31"
@@ -86,8 +86,16 @@ pub table Limit | millimeters: Int? {
   blank         | none
 }
 
-// Values from 11 up leave some cells blank. The rest leave none, so that clean lots are common too.
-pub type Gap = Int where 0 <= it <= 15
+// Which of a row's cells are blank. It's drawn as a number, and every value without a name here
+// leaves none blank, so that clean lots are common too.
+pub type Blanks = Int where 0 <= it <= 15
+
+pub const no_blanks: Blanks = 0
+const blank_location: Blanks = 11
+pub const blank_start: Blanks = 12
+pub const blank_end: Blanks = 13
+pub const blank_dates: Blanks = 14
+const all_blank: Blanks = 15
 
 // Most plantings have no bags, so that flags are still common.
 pub table Bag | is_used: Bool {
@@ -111,7 +119,7 @@ pub data Row {
   x: (WholeMeters, Offset),
   y: (WholeMeters, Offset) = (0, :exact),
   days: (Day, Day),
-  gap: Gap,
+  blanks: Blanks = no_blanks,
   spelling: Spelling = 0,
   bag: Bag = :blank,
   caging: Caging = :blank,
@@ -134,9 +142,9 @@ pub fn Row.parent_list(self) -> List<Int> {
   [@parents.0, @parents.1].filter_map(parent => parent.map(n => Int(n)))
 }
 
-pub fn Row.has_location(self) -> Bool { @gap is not 11 | 15 }
-pub fn Row.has_start(self) -> Bool { @gap is not 12 | 14 | 15 }
-pub fn Row.has_end(self) -> Bool { @gap is not 13 | 14 | 15 }
+pub fn Row.has_location(self) -> Bool { not [blank_location, all_blank].has(@blanks) }
+pub fn Row.has_start(self) -> Bool { not [blank_start, blank_dates, all_blank].has(@blanks) }
+pub fn Row.has_end(self) -> Bool { not [blank_end, blank_dates, all_blank].has(@blanks) }
 pub fn Row.start(self) -> Int { min(@days.0, @days.1) }
 pub fn Row.end(self) -> Int { max(@days.0, @days.1) }
 

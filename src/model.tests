@@ -6,8 +6,9 @@ import server/scenarios { CommandResult, run_command, write_file }
 import ./assessment { Assessment, assess }
 import ./collection { Collection }
 import ./drafts {
-  Bag, BloomDays, Caging, Day, Draft, Gap, Limit, Number, Row, Species, Spelling, Stretch, Variety,
-  WholeMeters, date_text, lot_name, meters_text, unidentified,
+  Bag, Blanks, BloomDays, Caging, Day, Draft, Limit, Number, Row, Species, Spelling, Stretch,
+  Variety, WholeMeters, blank_dates, blank_end, blank_start, date_text, lot_name, meters_text,
+  no_blanks, unidentified,
 }
 import ./examples { isolation, lots_file }
 import ./main
@@ -542,12 +543,18 @@ test "every line of a report matches the model, for every tangle of three lots" 
   var rows = List<Row>()
   for _ in 0..3 {
     // A lot is clean far from the other variety, in doubt without a start, and crossed beside it.
-    (x, gap): (WholeMeters, Gap) = each((-4, 0), (-4, 12), (3, 0))
-    rows.push(Row { parents: choices[each(0..7)], variety: 0, x: (x, :exact), days: (1, 1), gap })
+    (x, blanks): (WholeMeters, Blanks) = each((-4, no_blanks), (-4, blank_start), (3, no_blanks))
+    rows.push(Row {
+      parents: choices[each(0..7)],
+      variety: 0,
+      x: (x, :exact),
+      days: (1, 1),
+      blanks,
+    })
   }
 
   var draft = in_generations(Draft { rows, limits: [:six; 3] })
-  draft.rows.push(Row { variety: 1, x: (4, :exact), days: (1, 9), gap: 0 })
+  draft.rows.push(Row { variety: 1, x: (4, :exact), days: (1, 9) })
   check_against_model(draft)
 }
 
@@ -558,7 +565,7 @@ test "a blend and its child match the model, for any two parents, named or not" 
   relative: Number? = each(none, 0)
   species: Species = each(0, 1)
   (bag, caging): (Bag, Caging) = each((:blank, :blank), (:yes, :yes))
-  first = Row { variety: varieties[0], x: (0, :exact), days: (1, 1), gap: 0, bag, caging }
+  first = Row { variety: varieties[0], x: (0, :exact), days: (1, 1), bag, caging }
   rows: List<Row> = [
     first,
     Row { ..first, parents: (relative, none), species, variety: varieties[1], days: (2, 2) },
@@ -573,8 +580,8 @@ fn beans(variety: Variety, x: WholeMeters) -> List<Row> {
   var rows = List<Row>()
   for start in 1..=4 {
     for end in start..=4 {
-      for gap in [0, 12, 13, 14] {
-        rows.push(Row { variety, x: (x, :exact), days: (start, end), gap })
+      for blanks in [no_blanks, blank_start, blank_end, blank_dates] {
+        rows.push(Row { variety, x: (x, :exact), days: (start, end), blanks })
       }
     }
   }
