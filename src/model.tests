@@ -575,57 +575,6 @@ test "a blend and its child match the model, for any two parents, named or not" 
   check_against_model(Draft { rows, limits: [:six; 3], cage_works: [true; 3] })
 }
 
-// A bean with each bloom that fits in four days, and each choice of dates left blank.
-fn beans(variety: Variety, x: WholeMeters) -> List<Row> {
-  var rows = List<Row>()
-  for start in 1..=4 {
-    for end in start..=4 {
-      for blanks in [no_blanks, blank_start, blank_end, blank_dates] {
-        rows.push(Row { variety, x: (x, :exact), days: (start, end), blanks })
-      }
-    }
-  }
-
-  rows
-}
-
-test "an entry has just the overlap that the records show, and every blank, for all small blooms" {
-  for row in beans(0, 0) {
-    for other in beans(1, 1) {
-      draft = Draft { rows: [row, other], limits: [:six; 3] }
-      var reasons = List<Text>()
-      is_flagged = draft.must_be_flagged(row, other)
-      if is_flagged {
-        days = List
-          .filled_by(9, index => index + 1)
-          .filter(day => row.must_bloom_on(day) and other.must_bloom_on(day))
-          .map(day => date_text(day))
-        span = if days.size == 1 { "on {days[0]}" } else { "{days[0]} to {days[days.size - 1]}" }
-        reasons.push("grew 1 m from Épi ('Rosé'), within 6 m; both bloomed {span}")
-      }
-
-      if not row.has_start() { reasons.push("has no date for the start of its bloom") }
-      if not row.has_end() { reasons.push("has no date for the end of its bloom") }
-      if not is_flagged and draft.may_have_crossed(row, other) {
-        reasons.push("may have bloomed near Épi ('Rosé'): too little is recorded to tell")
-      }
-
-      heading = "{draft.expected_grade(0).pad_end(7)}  L0  'Rose' (bean)\n"
-      expect report.entry(assess_draft(draft), 0)
-        == heading + reasons.map(reason => "  L0 {reason}\n").join("")
-    }
-  }
-}
-
-test "two unidentified plantings match the model, for all small blooms, near and far" {
-  x: WholeMeters = each(2, 3)
-  for row in beans(unidentified, -4) {
-    for other in beans(unidentified, x) {
-      check_against_model(Draft { rows: [row, other], limits: [:six; 3] })
-    }
-  }
-}
-
 // In records that are drawn whole, few plantings are near enough for their cages to matter.
 test "two neighbors match the model, for any blooms, bags and cages" (
   pairs: [(Row, Row); 8],
@@ -643,6 +592,52 @@ test "two neighbors match the model, for any blooms, bags and cages" (
   }
 }
 
+// A bean, whose bloom is for `check_small_blooms` to choose.
+fn bean(variety: Variety, x: WholeMeters, caging: Caging = :blank) -> Row {
+  Row { variety, x: (x, :exact), days: (1, 1), caging }
+}
+
+// The row with each bloom that fits in four days, and each choice of dates left blank.
+fn with_small_blooms(row: Row) -> List<Row> {
+  var rows = List<Row>()
+  for start in 1..=4 {
+    for end in start..=4 {
+      for blanks in [no_blanks, blank_start, blank_end, blank_dates] {
+        rows.push(Row { ..row, days: (start, end), blanks })
+      }
+    }
+  }
+
+  rows
+}
+
+// Checks two beans with every pair of those blooms. Their isolation distance is 6 m.
+fn check_small_blooms(
+  ours: Row,
+  theirs: Row,
+  cage_works: Bool = false,
+  bloom_days: BloomDays? = none,
+) {
+  for row in with_small_blooms(ours) {
+    for other in with_small_blooms(theirs) {
+      check_against_model(Draft {
+        rows: [row, other],
+        limits: [:six; 3],
+        cage_works: [cage_works; 3],
+        bloom_days: [bloom_days, none, none],
+      })
+    }
+  }
+}
+
+test "an entry has just the overlap that the records show, and every blank, for all small blooms" {
+  check_small_blooms(bean(0, 0), bean(1, 1))
+}
+
+test "two unidentified plantings match the model, for all small blooms, near and far" {
+  check_small_blooms(bean(unidentified, -4), bean(unidentified, each(2, 3)))
+}
+
 test "two caged neighbors match the model, for all small blooms" {
   set_time_limit(120s)
   (ours, theirs): (Caging, Caging) = each(
@@ -652,12 +647,7 @@ test "two caged neighbors match the model, for all small blooms" {
     (:during([(:day_1, :day_3)]), :during([(:day_3, :day_9)])),
   )
   (variety, other_variety): (Variety, Variety) = each((0, 1), (unidentified, unidentified))
-  for row in beans(variety, 0) {
-    for other in beans(other_variety, 1) {
-      rows: List<Row> = [Row { ..row, caging: ours }, Row { ..other, caging: theirs }]
-      check_against_model(Draft { rows, limits: [:six; 3], cage_works: [true; 3] })
-    }
-  }
+  check_small_blooms(bean(variety, 0, ours), bean(other_variety, 1, theirs), cage_works: true)
 }
 
 test "two neighbors match the model, for all small blooms and a short bloom_days" {
@@ -665,17 +655,12 @@ test "two neighbors match the model, for all small blooms and a short bloom_days
   most: BloomDays = each(1, 2)
   caging: Caging = each(:blank, :during([(:day_2, :day_3)]))
   (variety, other_variety): (Variety, Variety) = each((0, 1), (unidentified, unidentified))
-  for row in beans(variety, 0) {
-    for other in beans(other_variety, 1) {
-      rows: List<Row> = [Row { ..row, caging }, other]
-      check_against_model(Draft {
-        rows,
-        limits: [:six; 3],
-        cage_works: [true; 3],
-        bloom_days: [most, none, none],
-      })
-    }
-  }
+  check_small_blooms(
+    bean(variety, 0, caging),
+    bean(other_variety, 1),
+    cage_works: true,
+    bloom_days: most,
+  )
 }
 
 test "a damaged file is refused or reported, with no crash or hang" (position: u16, new_byte: u8?) {
