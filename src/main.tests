@@ -28,6 +28,18 @@ test "a flag and its chain are reported, with exit code 1" {
       """)
 }
 
+const readme: [u8] = embed "../README.md"
+const sample_lots: [u8] = embed "../sample/lots.csv"
+const sample_isolation: [u8] = embed "../sample/isolation.csv"
+
+test "the example in README.md runs as shown" {
+  outcome = check_files(sample_lots, sample_isolation)
+  expect outcome.exit_code == 2
+  for block in [sample_lots, sample_isolation, outcome.stdout.bytes] {
+    expect readme.contains(concat(["```\n", block, "```\n"]))
+  }
+}
+
 test "both files are read as a spreadsheet saves them" {
   lots = [
     "\u{feff},,",
