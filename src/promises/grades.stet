@@ -121,7 +121,16 @@ pub proof fn unidentified_blend_is_never_clean(
 
   claim assessment.grade(line[0]) is not :clean
 
-  if assessment.grade(line[0]) is :clean { clean_seed_is_safe(assessment, line) }
+  // If it were clean, both parents would be other lots of its own species and variety.
+  if assessment.grade(line[0]) is :clean {
+    spec id = line[line.size - 1]
+    spec parents = assessment.collection.pedigree.parents[id]
+    clean_seed_is_safe(assessment, line)
+    prove parents.has(a) and parents.has(b)
+    prove pollen.is_unidentified_pair(blend, lots[a])
+      and pollen.is_unidentified_pair(blend, lots[b])
+    prove causes.is_unidentified_blend(assessment.collection, id)
+  }
 }
 
 // A lot that's listed as its own ancestor is an error, however long the loop is.
